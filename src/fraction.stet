@@ -1,0 +1,59 @@
+// Exact fractions of any size, which are never negative.
+import big { Nat }
+
+// It's kept in lowest terms, so `==` compares values.
+pub type Fraction { pub readonly top: Nat, pub readonly bottom: Nat }
+  claim @bottom.value() > 0
+
+pub Fraction is Equal
+
+pub fn Fraction.new(top: Nat, bottom: Nat) -> Fraction {
+  require not bottom.is_zero()
+  claim result.top.value() * bottom.value() == top.value() * result.bottom.value()
+
+  common = top.gcd(bottom)
+  Fraction { top: exact_quotient(top, common), bottom: exact_quotient(bottom, common) }
+}
+
+pub fn Fraction.of(top: u64, bottom: u64 = 1) -> Fraction {
+  Fraction(Nat.from_u64(top), Nat.from_u64(bottom))
+}
+
+pub fn Fraction.is_zero(self) -> Bool { @top.is_zero() }
+
+pub fn Fraction.is_one(self) -> Bool { @top == @bottom }
+
+pub fn Fraction.is_below(self, other: Fraction) -> Bool {
+  @top.mul(other.bottom).compare(other.top.mul(@bottom)) < 0
+}
+
+pub fn Fraction.add(self, other: Fraction) -> Fraction {
+  Fraction(@top.mul(other.bottom).add(other.top.mul(@bottom)), @bottom.mul(other.bottom))
+}
+
+pub fn Fraction.mul(self, other: Fraction) -> Fraction {
+  Fraction(@top.mul(other.top), @bottom.mul(other.bottom))
+}
+
+// How far apart the two are, whichever is larger.
+pub fn Fraction.distance(self, other: Fraction) -> Fraction {
+  mine = @top.mul(other.bottom)
+  theirs = other.top.mul(@bottom)
+  gap = mine.checked_sub(theirs) else theirs.checked_sub(mine) else panic("one of them is larger")
+  Fraction(gap, @bottom.mul(other.bottom))
+}
+
+pub Fraction is Shown {
+  fn text(self) -> Text {
+    if @bottom == Nat.from_u64(1) { "{@top}" } else { "{@top}/{@bottom}" }
+  }
+}
+
+// Divides a number by one of its factors.
+pub fn exact_quotient(number: Nat, factor: Nat) -> Nat {
+  claim result.value() * factor.value() == number.value()
+
+  division = number.div_rem(factor) else panic("a factor isn't 0")
+  if not division.remainder.is_zero() { panic("a factor leaves no remainder") }
+  division.quotient
+}
