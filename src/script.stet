@@ -1,0 +1,20 @@
+// What a file of reward tables says.
+import big { Nat }
+
+// A position in `Script.prizes`.
+pub type PrizeId = Size
+
+// Anything that can come up in an attempt: a table, or a reward if it has none.
+pub data Prize { name: Text, table: Table? = none }
+
+pub data Table { entries: List<Entry> = [] }
+
+pub data Entry { weight: Nat, prize: PrizeId }
+
+pub data Script {
+  prizes: List<Prize>,
+  start: PrizeId,  // the table that every attempt rolls
+}
+
+// Everything that a roll of this table might pick, whatever the odds.
+pub fn Table.picks(self) -> List<PrizeId> { @entries.map(entry => entry.prize) }

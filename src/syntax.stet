@@ -1,0 +1,133 @@
+// Reads a file of reward tables, which has one statement on each line. README.md gives the format.
+import big { Nat }
+import graph
+import ./script { Entry, Prize, PrizeId, Script, Table }
+
+pub data Mistake { line: Int, message: Text }
+
+// A name that a line uses. A table may be defined further down, so these are checked at the end.
+data Mention { line: Int, prize: PrizeId, needs: Need }
+type Need = a_table | a_reward
+
+type Reader {
+  line: Int = 0,
+  prizes: List<Prize> = [],
+  ids: Map<Text, PrizeId> = Map(),
+  table_lines: Map<PrizeId, Int> = Map(),
+  current_table: PrizeId? = none,
+  mentions: List<Mention> = [],
+}
+
+pub fn parse(text: Str) -> Script {
+  var reader = Reader {}
+  for index, line in text.trim_prefix("\u{feff}").lines() {
+    reader.line = index + 1
+    (statement, _comment) = line.cut('#')
+    reader.read_statement(statement.words().list())
+  }
+
+  reader.finish()
+}
+
+fn Reader.mistake(self, message: Str) -> Mistake { Mistake { line: @line, message } }
+
+fn Reader.read_statement(edit self, words: [Str]) {
+  first = words.first() else return
+  match first {
+    "table" => @read_table(words)
+    else => @read_entry(words)
+  }
+}
+
+fn Reader.read_table(edit self, words: [Str]) {
+  [_, name] = words else fail @mistake("expected `table NAME`")
+  id = @prize_named(name)
+  if @table_lines.get(id) is some(line) {
+    fail @mistake("the table {name} is already on line {line}")
+  }
+
+  @table_lines[id] = @line
+  @prizes[id].table = Table {}
+  @current_table = id
+}
+
+fn Reader.read_entry(edit self, words: [Str]) {
+  [number, verb, name] =
+    words else fail @mistake("expected `WEIGHT give REWARD` or `WEIGHT roll TABLE`")
+  weight = Nat.parse_decimal(number) else fail @mistake("a weight is a whole number, such as 25")
+  prize = @read_pick(verb, name)
+  @open_table().entries.push(Entry { weight, prize })
+}
+
+fn Reader.read_pick(edit self, verb: Str, name: Str) -> PrizeId {
+  match verb {
+    "give" => @mention(name, :a_reward)
+    "roll" => @mention(name, :a_table)
+    else => fail @mistake("expected `give` or `roll` before {name}")
+  }
+}
+
+// The table that the current line belongs to.
+fn Reader.open_table(self) -> edit Table fails Mistake {
+  id = @current_table else fail @mistake("this line has to be below a `table NAME`")
+  @prizes[id].table else panic("the current table is defined")
+}
+
+fn Reader.mention(edit self, name: Str, needs: Need) -> PrizeId {
+  prize = @prize_named(name)
+  @mentions.push(Mention { line: @line, prize, needs })
+  prize
+}
+
+fn Reader.prize_named(edit self, name: Str) -> PrizeId {
+  if @ids.get(name) is some(id) { return id }
+  if name.chars.any(c => c.is_unsafe_to_print()) {
+    fail @mistake("a name can't have a control character")
+  }
+
+  id = @prizes.size
+  @ids[name] = id
+  @prizes.push(Prize { name })
+  id
+}
+
+fn Reader.finish(self) -> Script {
+  start = @table_lines.keys().first() else fail Mistake { line: 1, message: "there's no table" }
+  for mention in @mentions { @check_mention(mention) }
+  for id, line in @table_lines { check_table(@prizes[id], line) }
+  @check_for_circles()
+  Script { prizes: @prizes, start }
+}
+
+fn Reader.check_mention(self, mention: Mention) {
+  prize = @prizes[mention.prize]
+  message = match mention.needs {
+    :a_table if prize.table is none => "there's no table named {prize.name}"
+    :a_reward if prize.table is not none => "{prize.name} is a table, so write `roll {prize.name}`"
+    :a_table | :a_reward => return
+  }
+
+  fail Mistake { line: mention.line, message }
+}
+
+// A roll must always have something to pick, or its outcomes wouldn't add up to one.
+fn check_table(prize: Prize, line: Int) {
+  table = prize.table else panic("it has a line in table_lines")
+  if table.entries.all(entry => entry.weight.is_zero()) {
+    fail Mistake { line, message: "the table {prize.name} needs an entry with a weight above 0" }
+  }
+}
+
+fn Reader.check_for_circles(self) {
+  calls = graph.Graph.of(@prizes, (edges, prize) => {
+    if prize.table is some(table) { edges.add_all(table.picks()) }
+  })
+
+  _ = calls.reverse_toposort() catch cycle {
+    names = cycle.nodes.map(id => @prizes[id].name)
+    fail Mistake {
+      line: @table_lines.get(cycle.nodes[0]) else panic("only a table calls anything"),
+      message: "tables call each other in a circle: {names.join(" -> ")} -> {names[0]}",
+    }
+  }
+}

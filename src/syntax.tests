@@ -1,0 +1,50 @@
+fn complaint(text: Str) -> Text {
+  _ = parse(text) catch mistake { return "{mistake.line}: {mistake.message}" }
+  "accepted"
+}
+
+fn entry(weight: u64, prize: PrizeId) -> Entry { Entry { weight: Nat.from_u64(weight), prize } }
+
+test "tables call tables that come later" {
+  script = parse("""
+    # The first table is the one that an attempt rolls.
+    table chest
+      9 give coins  # a comment
+
+      1 roll rare
+    table rare
+      0 give coins
+      5 give épée
+    """)
+
+  expect script.start == 0
+  expect script.prizes.map(prize => prize.name) == ["chest", "coins", "rare", "épée"]
+  expect script.prizes[0].table?.entries == [entry(9, 1), entry(1, 2)]
+  expect script.prizes[2].table?.entries == [entry(0, 1), entry(5, 3)]
+  expect script.prizes[1].table is none
+}
+
+test "a file from Windows reads the same" {
+  expect parse("\u{feff}table a\r\n\t1 give b\r\n") == parse("table a\n1 give b")
+}
+
+test "a malformed line is refused" {
+  expect complaint("table") == "1: expected `table NAME`"
+  expect complaint("1 give a") == "1: this line has to be below a `table NAME`"
+  expect complaint("table t\n1 a") == "2: expected `WEIGHT give REWARD` or `WEIGHT roll TABLE`"
+  expect complaint("table t\n1 drop a") == "2: expected `give` or `roll` before a"
+  expect complaint("table t\n{each("-1", "0.5", "x")} give a")
+    == "2: a weight is a whole number, such as 25"
+  expect complaint("table t\n1 give a\u{1b}") == "2: a name can't have a control character"
+}
+
+test "tables that don't fit together are refused" {
+  expect complaint("") == "1: there's no table"
+  expect complaint("table t\n1 roll u") == "2: there's no table named u"
+  expect complaint("table t\n1 give t") == "2: t is a table, so write `roll t`"
+  expect complaint("table t\n1 give a\ntable t") == "3: the table t is already on line 1"
+  expect complaint(each("table t", "table t\n0 give a"))
+    == "1: the table t needs an entry with a weight above 0"
+  expect complaint("table t\n1 roll u\ntable u\n1 roll t")
+    == "1: tables call each other in a circle: t -> u -> t"
+}
