@@ -2,7 +2,7 @@
 import big { Nat }
 
 // A position in `Script.prizes`.
-pub type PrizeId = Size
+pub type PrizeId = Int
 
 // Anything that can come up in an attempt: a table, or a reward if it has none.
 pub data Prize { name: Text, table: Table? = none }
