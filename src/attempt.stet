@@ -1,5 +1,5 @@
 // The rules of one attempt.
-import ./dice
+import ./dice { Generator }
 import ./lottery { Lottery, Ticket }
 import ./script { PrizeId, Script, Table }
 
@@ -12,9 +12,12 @@ pub fn paths(script: Script) -> Lottery<Path> { follow(script, [], script.start)
 fn follow(script: Script, before: [PrizeId], prize: PrizeId) -> Lottery<Path> {
   path = before + [prize]
   table = script.prizes[prize].table else return lottery.certain(path)
-  picks(table).and_then(pick => follow(script, path, pick))
+  picks(table, script.generator).and_then(pick => follow(script, path, pick))
 }
 
-fn picks(table: Table) -> Lottery<PrizeId> {
-  dice.roll(table.entries.map(entry => Ticket { weight: entry.weight, value: entry.prize }))
+fn picks(table: Table, generator: Generator?) -> Lottery<PrizeId> {
+  dice.roll(
+    table.entries.map(entry => Ticket { weight: entry.weight, value: entry.prize }),
+    generator,
+  )
 }

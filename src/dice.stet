@@ -1,9 +1,37 @@
-// How a table turns its weights into odds.
+// How a table turns a random number into one of its entries.
+//
+// The entries lie side by side in the order that they're written, and each has as many slots as
+// its weight. The game draws one number and reduces it to a slot. Unless the numbers divide evenly
+// among the slots, some slots get more of them than others, and some may get none.
 import big { Nat }
 import ./lottery { Lottery, Ticket, weight_of }
 
-pub fn roll<T: Copy>(entries: [Ticket<T>]) -> Lottery<T> {
-  lottery.of(entries, total_weight(entries))
+pub type Reduction = modulo | scaled
+
+// It returns each number from 0 to `range - 1` equally often.
+pub data Generator { range: Nat, reduction: Reduction } where not range.is_zero()
+
+// What the game does with a number.
+spec fn slot(generator: Generator, slots: Int, number: Int) -> Int {
+  if slots <= 0 { return 0 }
+  match generator.reduction {
+    :modulo => number % slots
+    :scaled => number * slots / generator.range.value()
+  }
+}
+
+// How many of the first `numbers` numbers land on the slots from `first` to `end - 1`.
+spec fn landing(generator: Generator, slots: Int, first: Int, end: Int, numbers: Int) -> Int {
+  if numbers <= 0 { return 0 }
+  earlier = landing(generator, slots, first, end, numbers - 1)
+  if first <= slot(generator, slots, numbers - 1) < end { earlier + 1 } else { earlier }
+}
+
+// With no generator, every slot is equally likely.
+pub fn roll<T: Copy>(entries: [Ticket<T>], generator: Generator?) -> Lottery<T> {
+  slots = total_weight(entries)
+  limited = generator else return lottery.of(entries, slots)
+  lottery.of(shares(entries, limited, slots), limited.range)
 }
 
 fn total_weight<T>(entries: [Ticket<T>]) -> Nat {
@@ -13,4 +41,109 @@ fn total_weight<T>(entries: [Ticket<T>]) -> Nat {
   for entry in entries { total = total.add(entry.weight) }
   if total.is_zero() { panic("a table always has something to pick") }
   total
+}
+
+// Weighs each entry by how many of the generator's numbers land on it.
+fn shares<T: Copy>(entries: [Ticket<T>], generator: Generator, slots: Nat) -> List<Ticket<T>> {
+  proved require slots.value() == weight_of(entries) and slots.value() > 0
+  claim result.size == entries.size
+  claim every at, share in result {
+    share.weight.value() == landing(
+      generator,
+      slots.value(),
+      weight_of(entries[..at]),
+      weight_of(entries[..at + 1]),
+      generator.range.value(),
+    )
+  }
+
+  // Every number lands somewhere, and only once.
+  claim weight_of(result) == generator.range.value()
+
+  spec range = generator.range.value()
+  var found = List<Ticket<T>>(), end = Nat.zero(), numbers_before = Nat.zero()
+  proof splits(generator, slots.value(), 0, 0, range)
+  for at, entry in entries {
+    invariant found.size == at and end.value() == weight_of(entries[..at])
+    invariant numbers_before.value() == landing(generator, slots.value(), 0, end.value(), range)
+    invariant weight_of(found) == numbers_before.value()
+    invariant every i, share in found {
+      share.weight.value() == landing(
+        generator,
+        slots.value(),
+        weight_of(entries[..i]),
+        weight_of(entries[..i + 1]),
+        range,
+      )
+    }
+
+    spec first = end.value()
+    end = end.add(entry.weight)
+    prove end.value() == weight_of(entries[..at + 1])
+    prove weight_of(entries[at + 1..]) >= 0
+    numbers = numbers_below(generator, slots, end)
+    proof splits(generator, slots.value(), first, end.value(), range)
+    weight = numbers.checked_sub(numbers_before) else panic("more slots get no fewer numbers")
+    found.push(Ticket { weight, value: entry.value })
+    numbers_before = numbers
+  }
+
+  proof all_land(generator, slots.value(), range)
+  found
+}
+
+// Counts the numbers that land on a slot below `end`, without trying each of them.
+fn numbers_below(generator: Generator, slots: Nat, end: Nat) -> Nat {
+  proved require end.value() <= slots.value() and slots.value() > 0
+  claim result.value() == landing(generator, slots.value(), 0, end.value(), generator.range.value())
+
+  match generator.reduction {
+    :modulo => {
+      proof count_modulo(generator, slots.value(), end.value(), generator.range.value())
+      laps = generator.range.div_rem(slots) else panic("there are slots")
+      laps.quotient.mul(end).add(if laps.remainder.compare(end) < 0 { laps.remainder } else { end })
+    }
+    :scaled => {
+      edge = end.mul(generator.range).div_rem(slots) else panic("there are slots")
+      count = if edge.remainder.is_zero() {
+        edge.quotient
+      } else {
+        edge.quotient.add(Nat.from_u64(1))
+      }
+
+      proof count_scaled(
+        generator,
+        slots.value(),
+        end.value(),
+        count.value(),
+        generator.range.value(),
+      )
+      count
+    }
+  }
+}
+
+proof fn splits(generator: Generator, slots: Int, middle: Int, end: Int, numbers: Int) {
+  require 0 <= middle <= end
+  claim landing(generator, slots, 0, end, numbers)
+    == landing(generator, slots, 0, middle, numbers)
+      + landing(generator, slots, middle, end, numbers)
+}
+
+proof fn all_land(generator: Generator, slots: Int, numbers: Int) {
+  require slots > 0, 0 <= numbers <= generator.range.value()
+  claim landing(generator, slots, 0, slots, numbers) == numbers
+}
+
+proof fn count_modulo(generator: Generator, slots: Int, end: Int, numbers: Int) {
+  require generator.reduction is :modulo, slots > 0, 0 <= end <= slots, numbers >= 0
+  claim landing(generator, slots, 0, end, numbers)
+    == numbers / slots * end + min(numbers % slots, end)
+}
+
+// `edge` is the first number that lands on `end` or past it.
+proof fn count_scaled(generator: Generator, slots: Int, end: Int, edge: Int, numbers: Int) {
+  require generator.reduction is :scaled, slots > 0, numbers >= 0, edge >= 0
+  require (edge - 1) * slots < end * generator.range.value() <= edge * slots
+  claim landing(generator, slots, 0, end, numbers) == min(numbers, edge)
 }

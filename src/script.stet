@@ -1,5 +1,6 @@
 // What a file of reward tables says.
 import big { Nat }
+import ./dice { Generator }
 
 // A position in `Script.prizes`.
 pub type PrizeId = Int
@@ -13,7 +14,8 @@ pub data Entry { weight: Nat, prize: PrizeId }
 
 pub data Script {
   prizes: List<Prize>,
-  start: PrizeId,  // the table that every attempt rolls
+  start: PrizeId,         // the table that every attempt rolls
+  generator: Generator?,  // none if the random numbers are perfect
 }
 
 // Everything that a roll of this table might pick, whatever the odds.

@@ -1,6 +1,7 @@
 // Reads a file of reward tables, which has one statement on each line. README.md gives the format.
 import big { Nat }
 import graph
+import ./dice { Generator, Reduction }
 import ./script { Entry, Prize, PrizeId, Script, Table }
 
 pub data Mistake { line: Int, message: Text }
@@ -16,6 +17,7 @@ type Reader {
   table_lines: Map<PrizeId, Int> = Map(),
   current_table: PrizeId? = none,
   mentions: List<Mention> = [],
+  generator: Generator? = none,
 }
 
 pub fn parse(text: Str) -> Script {
@@ -34,9 +36,20 @@ fn Reader.mistake(self, message: Str) -> Mistake { Mistake { line: @line, messag
 fn Reader.read_statement(edit self, words: [Str]) {
   first = words.first() else return
   match first {
+    "random" => @read_generator(words)
     "table" => @read_table(words)
     else => @read_entry(words)
   }
+}
+
+fn Reader.read_generator(edit self, words: [Str]) {
+  malformed = @mistake("expected `random 0..LARGEST modulo` or `random 0..LARGEST scaled`")
+  [_, numbers, method] = words else fail malformed
+  digits = numbers.strip_prefix("0..") else fail malformed
+  largest = Nat.parse_decimal(digits) else fail malformed
+  reduction = Reduction.from_name(method) else fail malformed
+  if @generator is not none { fail @mistake("there's already a `random` line") }
+  @generator = Generator { range: largest.add(Nat.from_u64(1)), reduction }
 }
 
 fn Reader.read_table(edit self, words: [Str]) {
@@ -96,7 +109,7 @@ fn Reader.finish(self) -> Script {
   for mention in @mentions { @check_mention(mention) }
   for id, line in @table_lines { check_table(@prizes[id], line) }
   @check_for_circles()
-  Script { prizes: @prizes, start }
+  Script { prizes: @prizes, start, generator: @generator }
 }
 
 fn Reader.check_mention(self, mention: Mention) {

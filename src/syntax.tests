@@ -48,3 +48,12 @@ test "tables that don't fit together are refused" {
   expect complaint("table t\n1 roll u\ntable u\n1 roll t")
     == "1: tables call each other in a circle: t -> u -> t"
 }
+
+test "the random range includes its largest number" {
+  expect parse("random 0..18446744073709551615 scaled\ntable t\n1 give a").generator
+    == Generator { range: Nat.from_u64(1).shl(64), reduction: :scaled }
+  expect complaint(
+    "random {each("256 modulo", "1..6 modulo", "0..255", "0..255 round", "0..-1 modulo")}"
+  ) == "1: expected `random 0..LARGEST modulo` or `random 0..LARGEST scaled`"
+  expect complaint("random 0..9 modulo\nrandom 0..9 modulo") == "2: there's already a `random` line"
+}
