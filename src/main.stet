@@ -5,19 +5,22 @@ import cli
 import io
 import system
 import ./attempt
+import ./chain { Allowance, Refusal }
 import ./figures
 import ./syntax
 
 // Works out the exact odds of a game's reward tables.
 data Options {
-  file: cli.FileOrDash,  // the tables, or - for standard input
+  file: cli.FileOrDash,            // the tables, or - for standard input
+  max_states: Allowance = 10_000,  // refuse tables that have more states than this
 }
 
-Options is cli.Cli { file as "FILE" }
+Options is cli.Cli { file as "FILE", max_states as "--max-states N" }
 
 table Exit  | code: u8 {
   success   | 0
   bad_input | 2
+  too_large | 3
   no_report | 4
 }
 
@@ -31,16 +34,32 @@ fn read_tables(file: cli.FileOrDash) -> Text {
   bytes.into_text() else fail Failure { exit: :bad_input, message: "{file} isn't UTF-8 text" }
 }
 
+fn explain(refusal: Refusal, allowance: Allowance) -> Text {
+  outcomes = allowance * chain.outcomes_per_allowed_state
+  match refusal {
+    :too_many_states =>
+      "the tables have more than {allowance.with_noun("state", "states")}; --max-states allows more"
+    :too_many_outcomes =>
+      "the states have more than {outcomes.with_commas()} outcomes; --max-states allows more"
+    :nested_too_deeply => "the tables nest more than {attempt.max_nesting.with_commas()} deep"
+  }
+}
+
 fn run(options: Options) -> Exit {
   text = read_tables(options.file)
   script = syntax.parse(text) catch mistake {
     fail Failure { exit: :bad_input, message: "{options.file}:{mistake.line}: {mistake.message}" }
   }
 
-  paths = attempt.paths(script)
+  states = chain.explore(script, options.max_states) catch refusal {
+    fail Failure { exit: :too_large, message: explain(refusal, options.max_states) }
+  }
+
   var report = ""
   for id, prize in script.prizes {
-    report.add("{prize.name} {figures.percent(paths.chance(path => path.has(id)))}\n")
+    report.add(
+      "{prize.name} {figures.percent(states.states[0].chance(outcome => outcome.path.has(id)))}\n"
+    )
   }
 
   io.write_stdout(report) catch e {

@@ -43,3 +43,15 @@ test "a report that can't be written exits with 4" with scenarios {
     expect process.wait_for_exit(1m) == 4
   })
 }
+
+test "tables past the allowance exit with 3, and get no report" with scenarios {
+  pity = "table t\n1 give coins\nafter 9 misses give sword"
+  wide = "table t\n{"1 give coins\n".repeat(101)}"
+  with_tool(() => {
+    expect run_command("- --max-states 10", input: pity).exit_code == 0
+    expect run_command("- --max-states 9", input: pity)
+      == refusal(3, "the tables have more than 9 states; --max-states allows more")
+    expect run_command("- --max-states 1", input: wide)
+      == refusal(3, "the states have more than 100 outcomes; --max-states allows more")
+  })
+}

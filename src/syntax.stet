@@ -2,13 +2,13 @@
 import big { Nat }
 import graph
 import ./dice { Generator, Reduction }
-import ./script { Entry, Prize, PrizeId, Script, Table }
+import ./script { Entry, Guarantee, Prize, PrizeId, Script, Table }
 
 pub data Mistake { line: Int, message: Text }
 
 // A name that a line uses. A table may be defined further down, so these are checked at the end.
 data Mention { line: Int, prize: PrizeId, needs: Need }
-type Need = a_table | a_reward
+type Need = a_table | a_reward | in_a_table
 
 type Reader {
   line: Int = 0,
@@ -18,6 +18,7 @@ type Reader {
   current_table: PrizeId? = none,
   mentions: List<Mention> = [],
   generator: Generator? = none,
+  counters: Size = 0,
 }
 
 pub fn parse(text: Str) -> Script {
@@ -38,6 +39,7 @@ fn Reader.read_statement(edit self, words: [Str]) {
   match first {
     "random" => @read_generator(words)
     "table" => @read_table(words)
+    "after" => @read_guarantee(words)
     else => @read_entry(words)
   }
 }
@@ -70,6 +72,28 @@ fn Reader.read_entry(edit self, words: [Str]) {
   weight = Nat.parse_decimal(number) else fail @mistake("a weight is a whole number, such as 25")
   prize = @read_pick(verb, name)
   @open_table().entries.push(Entry { weight, prize })
+}
+
+fn Reader.read_guarantee(edit self, words: [Str]) {
+  malformed = @mistake("expected `after N misses [of NAME or NAME] give REWARD`, or `roll TABLE`")
+  if words.size < 5 or words[2] is not "miss" | "misses" { fail malformed }
+  misses = @read_count(words[1])
+  var hits = List<PrizeId>()
+  for at in 3..words.size - 2 by 2 {
+    if words.size % 2 == 0 or words[at] != if at == 3 { "of" } else { "or" } { fail malformed }
+    hits.push(@mention(words[at + 1], :in_a_table))
+  }
+
+  prize = @read_pick(words[words.size - 2], words[words.size - 1])
+  if hits.is_empty() { hits.push(prize) }
+  guarantee = Guarantee { misses, hits, prize, counter: @counters }
+  @open_table().guarantees.push(guarantee)
+  @counters += 1
+}
+
+fn Reader.read_count(self, word: Str) -> Int {
+  if word.to_int() is some(count) and count >= 1 { return count }
+  fail @mistake("expected a whole number from 1 to {Int.max_value()}, and found {word}")
 }
 
 fn Reader.read_pick(edit self, verb: Str, name: Str) -> PrizeId {
@@ -106,18 +130,20 @@ fn Reader.prize_named(edit self, name: Str) -> PrizeId {
 
 fn Reader.finish(self) -> Script {
   start = @table_lines.keys().first() else fail Mistake { line: 1, message: "there's no table" }
-  for mention in @mentions { @check_mention(mention) }
+  picked = Set.of(@mentions.filter(each => each.needs is not :in_a_table).map(each => each.prize))
+  for mention in @mentions { @check_mention(mention, picked) }
   for id, line in @table_lines { check_table(@prizes[id], line) }
   @check_for_circles()
-  Script { prizes: @prizes, start, generator: @generator }
+  Script { prizes: @prizes, start, generator: @generator, counters: @counters }
 }
 
-fn Reader.check_mention(self, mention: Mention) {
+fn Reader.check_mention(self, mention: Mention, picked: Set<PrizeId>) {
   prize = @prizes[mention.prize]
   message = match mention.needs {
     :a_table if prize.table is none => "there's no table named {prize.name}"
     :a_reward if prize.table is not none => "{prize.name} is a table, so write `roll {prize.name}`"
-    :a_table | :a_reward => return
+    :in_a_table if not picked.has(mention.prize) => "no table gives or rolls {prize.name}"
+    :a_table | :a_reward | :in_a_table => return
   }
 
   fail Mistake { line: mention.line, message }

@@ -57,3 +57,22 @@ test "the random range includes its largest number" {
   ) == "1: expected `random 0..LARGEST modulo` or `random 0..LARGEST scaled`"
   expect complaint("random 0..9 modulo\nrandom 0..9 modulo") == "2: there's already a `random` line"
 }
+
+test "a guarantee counts its own prize as a hit, unless it names others" {
+  script = parse("table t\n1 give a\nafter 9 misses give b\nafter 1 miss of a or b give c")
+  expect script.prizes[0].table?.guarantees == [
+    Guarantee { misses: 9, hits: [2], prize: 2, counter: 0 },
+    Guarantee { misses: 1, hits: [1, 2], prize: 3, counter: 1 },
+  ]
+}
+
+test "a malformed guarantee is refused" {
+  expect complaint(each("after 9 give a", "after 9 misses of give a", "after 9 misses or a give a"))
+    == "1: expected `after N misses [of NAME or NAME] give REWARD`, or `roll TABLE`"
+  expect complaint("after 0 misses give a")
+    == "1: expected a whole number from 1 to 9223372036854775807, and found 0"
+  expect complaint("table t\n1 give a\nafter 9 misses of b give a")
+    == "3: no table gives or rolls b"
+  expect complaint("table t\n1 give a\nafter 9 misses roll t")
+    == "1: tables call each other in a circle: t -> t"
+}

@@ -1,0 +1,80 @@
+import ./helpers { game, parse }
+
+// The odds of each reward that can follow these ones, as in "coins 3/4, sword 1/4".
+fn odds_after(text: Str, rewards: Str) -> Text {
+  played = game(text)
+  var at = 0
+  for name in rewards.words() {
+    tickets = played.chain.states[at].tickets
+    at = tickets.first_where(ticket => ticket.value.path.has(played.id(name)))?.value.next
+      else return "impossible"
+  }
+
+  var odds = List<Text>()
+  for id, prize in played.script.prizes {
+    chance = played.chain.states[at].chance(outcome => outcome.path.has(id))
+    if prize.table is none and not chance.is_zero() { odds.push("{prize.name} {chance}") }
+  }
+
+  odds.join(", ")
+}
+
+test "tables with no counters have one state" {
+  nested = "table t; 3 give coins; 1 roll u; table u; 1 give sword; 2 give coins"
+  expect game(nested).chain.states.size == 1
+  expect odds_after(nested, "") == "coins 11/12, sword 1/12"
+}
+
+test "a guarantee comes after its misses, and any hit starts the count again" {
+  pity = "table t; 3 give coins; 1 give sword; after 2 misses give sword"
+  expect game(pity).chain.states.size == 3
+  expect odds_after(pity, "coins") == "coins 3/4, sword 1/4"
+  expect odds_after(pity, "coins coins") == "sword 1"
+  expect odds_after(pity, "coins coins sword") == "coins 3/4, sword 1/4"
+  expect odds_after(pity, "coins sword coins") == "coins 3/4, sword 1/4"
+}
+
+test "a table only counts its own rolls" {
+  nested = "table t; 1 give coins; 1 roll u; table u; 1 give axe; 1 give bow; after 1 miss give bow"
+  expect odds_after(nested, "coins") == "coins 1/2, axe 1/4, bow 1/4"
+  expect odds_after(nested, "axe coins") == "coins 1/2, bow 1/2"
+}
+
+test "of two guarantees that are due, the first wins and the other stays due" {
+  both = "table t; 1 give coins; after 2 misses give axe; after 2 misses give bow"
+  expect odds_after(both, "coins coins") == "axe 1"
+  expect odds_after(both, "coins coins axe") == "bow 1"
+}
+
+test "a guarantee can count other prizes as hits" {
+  either = "table t; 1 give coins; 1 give axe; after 1 miss of axe or bow give bow"
+  expect odds_after(either, "axe") == "coins 1/2, axe 1/2"
+  expect odds_after(either, "coins") == "bow 1"
+}
+
+test "tables are refused exactly when they have more states than the allowance" {
+  pity = parse("table t; 9 give coins; after 49 misses give sword")
+  expect explore(pity, 50).states.size == 50
+  expect explore(pity, 49) fails :too_many_states
+  expect explore(
+    parse("table t; 1 give a; after 9223372036854775807 misses give b"),
+    100,
+  ) fails :too_many_states
+}
+
+// Tables that each roll the next one from `entries` entries.
+fn ladder(tables: Int, entries: Size) -> Script {
+  steps = List.filled_by(tables - 1, n => "table t{n};{"1 roll t{n + 1};".repeat(entries)}")
+  parse("{steps.join("")}table t{tables - 1}; 1 give coins")
+}
+
+test "too many outcomes are refused before they're all listed" {
+  expect explore(ladder(3, 10), 1).states[0].tickets.size == 100
+  expect explore(ladder(2, 101), 1) fails :too_many_outcomes
+  expect explore(ladder(80, 2), 10) fails :too_many_outcomes
+}
+
+test "tables can nest 1,000 deep" {
+  expect explore(ladder(1000, 1), 1).states.size == 1
+  expect explore(ladder(1001, 1), 1) fails :nested_too_deeply
+}
