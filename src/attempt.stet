@@ -1,11 +1,12 @@
 // The rules of one attempt: how it can go, and what the game remembers afterward.
 import ./dice { Generator }
 import ./lottery { Lottery, Ticket }
-import ./script { PrizeId, Script, Table }
+import ./script { Guarantee, PrizeId, Script, Span, Table }
 
 // All that the game keeps about a player between attempts.
 pub data Memory {
-  misses: List<Int>,  // for each guarantee's counter
+  misses: List<Int>,             // for each guarantee's counter
+  avoided: List<List<PrizeId>>,  // for each table that avoids repeats
 }
 
 // The tables that an attempt rolled, in order, and then the reward that it gave.
@@ -15,7 +16,9 @@ pub data TooManyPaths {}
 
 pub const max_nesting = 1000
 
-pub fn new_player(script: Script) -> Memory { Memory { misses: List.filled(script.counters, 0) } }
+pub fn new_player(script: Script) -> Memory {
+  Memory { misses: List.filled(script.counters, 0), avoided: List.filled(script.histories, []) }
+}
 
 // Every way that an attempt can go. Tables that share a table multiply the ways, so each one is
 // taken out of `room` as it's found.
@@ -41,10 +44,9 @@ fn picks(table: Table, memory: Memory, generator: Generator?) -> Lottery<PrizeId
   due = table.guarantees.first_where(rule => memory.misses[rule.counter] >= rule.misses)
   if due is some(rule) { return lottery.certain(rule.prize) }
 
-  dice.roll(
-    table.entries.map(entry => Ticket { weight: entry.weight, value: entry.prize }),
-    generator,
-  )
+  avoided: [PrizeId] = if table.avoidance is some(rule) { memory.avoided[rule.history] } else { [] }
+  offered = table.entries.filter(entry => not avoided.has(entry.prize))
+  dice.roll(offered.map(entry => Ticket { weight: entry.weight, value: entry.prize }), generator)
 }
 
 // Only the tables that were rolled remember anything new.
@@ -53,16 +55,37 @@ pub fn remember(script: Script, memory: Memory, path: [PrizeId]) -> Memory {
   for at, id in path {
     table = script.prizes[id].table else break
     led_to = path[at + 1..]
-    for rule in table.guarantees {
-      // Counting past the point where a guarantee is due would only add states that act alike.
-      edit misses = next.misses[rule.counter]
-      if led_to.any(prize => rule.hits.has(prize)) {
-        misses = 0
-      } else if misses < rule.misses {
-        misses += 1
-      }
+    for rule in table.guarantees { count_roll(edit next.misses[rule.counter], rule, led_to) }
+    if table.avoidance is some(rule) {
+      note_pick(edit next.avoided[rule.history], rule.span, table, led_to[0])
     }
   }
 
   next
+}
+
+// Counting past the point where a guarantee is due would only add states that act alike.
+fn count_roll(edit misses: Int, rule: Guarantee, led_to: [PrizeId]) {
+  if led_to.any(prize => rule.hits.has(prize)) {
+    misses = 0
+  } else if misses < rule.misses {
+    misses += 1
+  }
+}
+
+fn note_pick(edit avoided: List<PrizeId>, span: Span, table: Table, pick: PrizeId) {
+  match span {
+    :last(count) => {
+      avoided.push(pick)
+      if avoided.size > count { _ = avoided.remove(0) }
+    }
+    :all => {
+      // The order of the picks makes no difference, so sorting them makes fewer states.
+      avoided.push_unique(pick)
+      avoided.sort()
+      if table.entries.all(entry => entry.weight.is_zero() or avoided.has(entry.prize)) {
+        avoided.clear()
+      }
+    }
+  }
 }

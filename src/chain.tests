@@ -52,6 +52,34 @@ test "a guarantee can count other prizes as hits" {
   expect odds_after(either, "coins") == "bow 1"
 }
 
+test "the last picks are left out, and their weight with them" {
+  varied = "table t; avoid last 2; 1 give a; 2 give b; 3 give c; 4 give d"
+  expect odds_after(varied, "a") == "b 2/9, c 1/3, d 4/9"
+  expect odds_after(varied, "a b") == "c 3/7, d 4/7"
+  expect odds_after(varied, "a b c") == "a 1/5, d 4/5"
+}
+
+test "a table that avoids all repeats starts over when it runs out" {
+  deck = "table t; avoid all; 1 give a; 1 give b; 2 give c; 0 give d"
+  expect game(deck).chain.states.size == 7
+  expect odds_after(deck, "b a") == "c 1"
+  expect odds_after(deck, "b a c") == "a 1/4, b 1/4, c 1/2"
+}
+
+test "a guarantee may repeat a pick, and its prize is then avoided" {
+  forced = "table t; avoid last 1; 1 give a; 1 give b; 1 give c; after 1 miss of b give a"
+  expect odds_after(forced, "a") == "a 1"
+  expect odds_after(
+    "table t; avoid last 1; 1 give a; 1 give b; 1 give c; after 1 miss give a",
+    "b a",
+  ) == "b 1/2, c 1/2"
+}
+
+test "the random number is reduced to the entries that are left" {
+  expect odds_after("random 0..3 modulo; table t; avoid last 1; 1 give a; 1 give b; 2 give c", "a")
+    == "b 1/2, c 1/2"
+}
+
 test "tables are refused exactly when they have more states than the allowance" {
   pity = parse("table t; 9 give coins; after 49 misses give sword")
   expect explore(pity, 50).states.size == 50

@@ -8,21 +8,35 @@ pub type PrizeId = Int
 // Anything that can come up in an attempt: a table, or a reward if it has none.
 pub data Prize { name: Text, table: Table? = none }
 
-pub data Table { entries: List<Entry> = [], guarantees: List<Guarantee> = [] }
+pub data Table {
+  entries: List<Entry> = [],
+  guarantees: List<Guarantee> = [],
+  avoidance: Avoidance? = none,
+}
 
 pub data Entry { weight: Nat, prize: PrizeId }
 
 // Once this many rolls of its table in a row have led to none of `hits`, the table picks `prize`.
 pub data Guarantee { misses: Int, hits: List<PrizeId>, prize: PrizeId, counter: Size }
 
+// The table leaves out its last few picks, or all of them until every entry has come up.
+pub data Avoidance { span: Span, history: Size }
+pub type Span = last(Int) | all
+
 pub data Script {
   prizes: List<Prize>,
   start: PrizeId,         // the table that every attempt rolls
   generator: Generator?,  // none if the random numbers are perfect
   counters: Size,         // one for each guarantee
+  histories: Size,        // one for each table that avoids repeats
 }
 
 // Everything that a roll of this table might pick, whatever the odds.
 pub fn Table.picks(self) -> List<PrizeId> {
   @entries.map(entry => entry.prize) + @guarantees.map(rule => rule.prize)
+}
+
+// The different prizes that have a weight above 0.
+pub fn Table.choices(self) -> Set<PrizeId> {
+  Set.of(@entries.filter(entry => not entry.weight.is_zero()).map(entry => entry.prize))
 }

@@ -2,7 +2,7 @@
 import big { Nat }
 import graph
 import ./dice { Generator, Reduction }
-import ./script { Entry, Guarantee, Prize, PrizeId, Script, Table }
+import ./script { Avoidance, Entry, Guarantee, Prize, PrizeId, Script, Span, Table }
 
 pub data Mistake { line: Int, message: Text }
 
@@ -19,6 +19,7 @@ type Reader {
   mentions: List<Mention> = [],
   generator: Generator? = none,
   counters: Size = 0,
+  histories: Size = 0,
 }
 
 pub fn parse(text: Str) -> Script {
@@ -40,6 +41,7 @@ fn Reader.read_statement(edit self, words: [Str]) {
     "random" => @read_generator(words)
     "table" => @read_table(words)
     "after" => @read_guarantee(words)
+    "avoid" => @read_avoidance(words)
     else => @read_entry(words)
   }
 }
@@ -91,6 +93,19 @@ fn Reader.read_guarantee(edit self, words: [Str]) {
   @counters += 1
 }
 
+fn Reader.read_avoidance(edit self, words: [Str]) {
+  span: Span = match words {
+    [_, "last", count] => :last(@read_count(count))
+    [_, "all"] => :all
+    else => fail @mistake("expected `avoid last N` or `avoid all`")
+  }
+
+  if @open_table().avoidance is not none { fail @mistake("this table already has an `avoid` line") }
+  avoidance = Avoidance { span, history: @histories }
+  @open_table().avoidance = avoidance
+  @histories += 1
+}
+
 fn Reader.read_count(self, word: Str) -> Int {
   if word.to_int() is some(count) and count >= 1 { return count }
   fail @mistake("expected a whole number from 1 to {Int.max_value()}, and found {word}")
@@ -134,7 +149,13 @@ fn Reader.finish(self) -> Script {
   for mention in @mentions { @check_mention(mention, picked) }
   for id, line in @table_lines { check_table(@prizes[id], line) }
   @check_for_circles()
-  Script { prizes: @prizes, start, generator: @generator, counters: @counters }
+  Script {
+    prizes: @prizes,
+    start,
+    generator: @generator,
+    counters: @counters,
+    histories: @histories,
+  }
 }
 
 fn Reader.check_mention(self, mention: Mention, picked: Set<PrizeId>) {
@@ -152,8 +173,16 @@ fn Reader.check_mention(self, mention: Mention, picked: Set<PrizeId>) {
 // A roll must always have something to pick, or its outcomes wouldn't add up to one.
 fn check_table(prize: Prize, line: Int) {
   table = prize.table else panic("it has a line in table_lines")
-  if table.entries.all(entry => entry.weight.is_zero()) {
+  choices = table.choices().size
+  if choices == 0 {
     fail Mistake { line, message: "the table {prize.name} needs an entry with a weight above 0" }
+  }
+
+  if table.avoidance?.span is some(:last(count)) and count >= choices {
+    fail Mistake {
+      line,
+      message: "the table {prize.name} would have nothing left to pick after avoiding its last {count}",
+    }
   }
 }
 

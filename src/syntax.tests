@@ -76,3 +76,12 @@ test "a malformed guarantee is refused" {
   expect complaint("table t\n1 give a\nafter 9 misses roll t")
     == "1: tables call each other in a circle: t -> t"
 }
+
+test "a table has to keep something to pick while it avoids repeats" {
+  expect complaint("table t\navoid last 1\n1 give a\n1 give b") == "accepted"
+  expect complaint("table t\navoid last 1\n1 give a\n{each("1 give a", "0 give b")}")
+    == "1: the table t would have nothing left to pick after avoiding its last 1"
+  expect complaint("table t\navoid repeats") == "2: expected `avoid last N` or `avoid all`"
+  expect complaint("table t\navoid all\navoid last 1")
+    == "3: this table already has an `avoid` line"
+}
