@@ -1,4 +1,7 @@
+import random
+import ./fraction { Fraction }
 import ./helpers { game, parse }
+import ./model { Attempt, Name, Sample }
 
 // The odds of each reward that can follow these ones, as in "coins 3/4, sword 1/4".
 fn odds_after(text: Str, rewards: Str) -> Text {
@@ -105,4 +108,25 @@ test "too many outcomes are refused before they're all listed" {
 test "tables can nest 1,000 deep" {
   expect explore(ladder(1000, 1), 1).states.size == 1
   expect explore(ladder(1001, 1), 1) fails :nested_too_deeply
+}
+
+test "every attempt of a long run has the model's odds" (sample: Sample, seed: u64) {
+  played = game(sample.text())
+  var rng = random.new(seed), past = List<Attempt>(), at = 0
+  for _ in 0..30 {
+    state = played.chain.states[at]
+    attempts = state.tickets.map(ticket => ticket.value.path.map(id => {
+      Name.from_name(played.script.prizes[id].name) else panic("the model wrote the names")
+    }))
+
+    odds = List.filled_by(
+      attempts.size,
+      i => (attempts[i], Fraction(state.tickets[i].weight, state.total)),
+    )
+    expect Map.of_pairs(odds) == sample.odds(past)
+
+    chosen = rng.below(attempts.size)
+    past.push(attempts[chosen])
+    at = state.tickets[chosen].value.next
+  }
 }
