@@ -10,7 +10,7 @@ pub fn parse(text: Str) -> Script { syntax.parse(text.replace(";", "\n")) }
 
 pub fn game(text: Str) -> Game {
   script = parse(text)
-  Game { chain: chain.explore(script, 10_000), script }
+  Game { chain: chain.explore(script, 100_000), script }
 }
 
 pub fn Game.id(self, name: Str) -> PrizeId {
