@@ -1,8 +1,9 @@
 // Turns tables and counters into states: every memory that a player can come to have, and the
 // outcomes of an attempt from each.
+import graph
 import ./attempt { Memory, Path }
 import ./lottery { Lottery, Ticket, weight_of }
-import ./script { Script }
+import ./script { PrizeId, Script }
 
 pub type Allowance = Int where 1 <= it <= 10_000_000
 
@@ -10,6 +11,8 @@ pub type Allowance = Int where 1 <= it <= 10_000_000
 pub const outcomes_per_allowed_state = 100
 
 pub data Outcome { path: Path, next: Int }
+
+pub fn Outcome.reward(self) -> PrizeId { @path[@path.size - 1] }
 
 // State 0 is a new player's, and the rest are in order of how soon a player can be in them.
 pub type Chain { pub readonly states: List<Lottery<Outcome>> }
@@ -47,6 +50,21 @@ pub fn explore(script: Script, allowance: Allowance) -> Chain {
   }
 
   Chain { states }
+}
+
+// The rewards of a shortest sequence of attempts that takes a new player to this state.
+pub fn Chain.rewards_before(self, goal: Int) -> List<PrizeId> {
+  if goal == 0 { return [] }  // The search would look for a way back to its start.
+  moves = graph.Graph.of(@states, (edges, state) => {
+    for ticket in state.tickets { edges.add(ticket.value.next) }
+  })
+
+  route = moves.shortest_path(0, state => state == goal) else panic("every state can be reached")
+  List.filled_by(route.size - 1, at => {
+    step = @states[route[at]].tickets.first_where(ticket => ticket.value.next == route[at + 1])
+      else panic("the route follows outcomes")
+    step.value.reward()
+  })
 }
 
 // The memories that have been seen so far, each of which is a state.

@@ -29,6 +29,12 @@ spec fn lasts(drought: Drought, count: Int) -> Bool {
   }
 }
 
+fn Drought.lasts(self, count: Int) -> Bool {
+  claim result == lasts(self, count)
+
+  self is not :misses(most) or most >= count
+}
+
 // The most attempts that any player can need to get the prize, or none if there's no limit.
 pub fn worst_wait(chain: Chain, prize: PrizeId) -> Int? {
   claim every limit: Int {
@@ -46,6 +52,36 @@ pub fn worst_wait(chain: Chain, prize: PrizeId) -> Int? {
   }
 
   worst
+}
+
+// The rewards that an unlucky player gets. After `before`, the `misses` are followed by `repeating`
+// for as long as you like.
+pub data DryRun { before: List<PrizeId>, misses: List<PrizeId>, repeating: List<PrizeId> = [] }
+
+// Finds a way to miss the prize `count` times in a row, which starts as early as it can.
+pub fn dry_run(chain: Chain, prize: PrizeId, count: Int) -> DryRun? {
+  claim (result is not none) == can_anyone_miss(chain, prize, count)
+
+  droughts = find_droughts(chain, prize)
+  var state = try droughts.find_where(drought => drought.lasts(count))
+  before = chain.rewards_before(state)
+  var misses = List<PrizeId>(), seen_at = Map<Int, Int>()
+  while misses.size < count {
+    if seen_at.get(state) is some(at) {
+      return DryRun { before, misses: copy misses[..at], repeating: copy misses[at..] }
+    }
+
+    seen_at[state] = misses.size
+    miss = chain.states[state].tickets.first_where(ticket => {
+      not ticket.value.path.has(prize)
+        and droughts[ticket.value.next].lasts(count - misses.size - 1)
+    }) else panic("the drought is long enough")
+
+    misses.push(miss.value.reward())
+    state = miss.value.next
+  }
+
+  DryRun { before, misses }
 }
 
 fn find_droughts(chain: Chain, prize: PrizeId) -> List<Drought> {

@@ -1,5 +1,5 @@
 import ./helpers { game }
-import ./model { Sample }
+import ./model { Attempt, Name, Sample }
 
 fn worst(text: Str, name: Str) -> Int? {
   played = game(text)
@@ -48,4 +48,28 @@ test "the worst wait is when the last unlucky player runs out of misses" (sample
 
     expect worst_wait(played.chain, prize) == if can_still_miss.has(true) { none } else { attempts }
   }
+}
+
+type Count = Int where 1 <= it <= 6
+
+test "a dry run is one that the model allows" (sample: Sample, name: Name, count: Count) {
+  played = game(sample.text())
+  run = dry_run(played.chain, played.id(name.name), count) else return
+  var rewards = run.before + run.misses
+  for _ in 0..count { rewards += run.repeating }
+  expect rewards.size >= run.before.size + count
+
+  // A reward may come from either table, so this follows every player who got these rewards.
+  var players: List<List<Attempt>> = [[]]
+  for at, reward in rewards[..run.before.size + count] {
+    players = players.flat_map(past => {
+      sample.odds(past)
+        .keys()
+        .filter(attempt => attempt[attempt.size - 1].name == played.script.prizes[reward].name)
+        .filter(attempt => at < run.before.size or not attempt.has(name))
+        .map(attempt => past + [attempt])
+    })
+  }
+
+  expect not players.is_empty()
 }

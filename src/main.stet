@@ -5,8 +5,9 @@ import cli
 import io
 import system
 import ./attempt
+import ./audit
 import ./chain { Allowance, Refusal }
-import ./figures
+import ./report
 import ./syntax
 
 // Works out the exact odds of a game's reward tables.
@@ -17,11 +18,12 @@ data Options {
 
 Options is cli.Cli { file as "FILE", max_states as "--max-states N" }
 
-table Exit  | code: u8 {
-  success   | 0
-  bad_input | 2
-  too_large | 3
-  no_report | 4
+table Exit       | code: u8 {
+  success        | 0
+  problems_found | 1
+  bad_input      | 2
+  too_large      | 3
+  no_report      | 4
 }
 
 data Failure { exit: Exit, message: Text }
@@ -51,22 +53,15 @@ fn run(options: Options) -> Exit {
     fail Failure { exit: :bad_input, message: "{options.file}:{mistake.line}: {mistake.message}" }
   }
 
-  states = chain.explore(script, options.max_states) catch refusal {
+  findings = audit.run(script, options.max_states) catch refusal {
     fail Failure { exit: :too_large, message: explain(refusal, options.max_states) }
   }
 
-  var report = ""
-  for id, prize in script.prizes {
-    report.add(
-      "{prize.name} {figures.percent(states.states[0].chance(outcome => outcome.path.has(id)))}\n"
-    )
-  }
-
-  io.write_stdout(report) catch e {
+  io.write_stdout(report.text(script, findings)) catch e {
     fail Failure { exit: :no_report, message: "the report is incomplete: {e}" }
   }
 
-  :success
+  if findings.problems() == 0 { :success } else { :problems_found }
 }
 
 fn main() -> u8 {

@@ -19,10 +19,33 @@ fn refusal(exit_code: u8, message: Str) -> CommandResult {
 }
 
 test "the report on a file, or on standard input" with scenarios {
-  report = "chest 100%\ncoins ~91.6667%\nrare 25%\nsword ~8.33333%\n"
+  report = """
+    Solved 1 state. A figure with ~ is rounded, and the rest are exact.
+
+    ODDS          first attempt
+    coins             ~91.6667%
+    rare (table)            25%
+    sword             ~8.33333%
+
+    ATTEMPTS NEEDED     worst
+    coins            no limit
+    rare (table)     no limit
+    sword            no limit
+
+    0 problems found.
+
+    """
+
   with_tool(() => {
     expect run_command("chest.loot") == CommandResult { stdout: report }
     expect run_command("-", input: chest) == CommandResult { stdout: report }
+  })
+}
+
+test "a broken promise exits with 1" with scenarios {
+  with_tool(() => {
+    result = run_command("-", input: "{chest}\npromise sword within 1000")
+    expect result.exit_code == 1 and result.stdout.ends_with("\n1 problem found.\n")
   })
 }
 

@@ -23,12 +23,16 @@ pub data Guarantee { misses: Int, hits: List<PrizeId>, prize: PrizeId, counter: 
 pub data Avoidance { span: Span, history: Size }
 pub type Span = last(Int) | all
 
+// Players are told that any `within` attempts in a row have the prize.
+pub data Promise { prize: PrizeId, within: Int }
+
 pub data Script {
   prizes: List<Prize>,
   start: PrizeId,         // the table that every attempt rolls
   generator: Generator?,  // none if the random numbers are perfect
   counters: Size,         // one for each guarantee
   histories: Size,        // one for each table that avoids repeats
+  promises: List<Promise>,
 }
 
 // Everything that a roll of this table might pick, whatever the odds.

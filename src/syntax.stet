@@ -2,7 +2,7 @@
 import big { Nat }
 import graph
 import ./dice { Generator, Reduction }
-import ./script { Avoidance, Entry, Guarantee, Prize, PrizeId, Script, Span, Table }
+import ./script { Avoidance, Entry, Guarantee, Prize, PrizeId, Promise, Script, Span, Table }
 
 pub data Mistake { line: Int, message: Text }
 
@@ -20,6 +20,7 @@ type Reader {
   generator: Generator? = none,
   counters: Size = 0,
   histories: Size = 0,
+  promises: List<Promise> = [],
 }
 
 pub fn parse(text: Str) -> Script {
@@ -42,6 +43,7 @@ fn Reader.read_statement(edit self, words: [Str]) {
     "table" => @read_table(words)
     "after" => @read_guarantee(words)
     "avoid" => @read_avoidance(words)
+    "promise" => @read_promise(words)
     else => @read_entry(words)
   }
 }
@@ -106,6 +108,13 @@ fn Reader.read_avoidance(edit self, words: [Str]) {
   @histories += 1
 }
 
+// A promise of a prize that no table gives is for the report to expose, so it isn't a mistake here.
+fn Reader.read_promise(edit self, words: [Str]) {
+  [_, name, "within", count] = words else fail @mistake("expected `promise NAME within N`")
+  promise = Promise { prize: @prize_named(name), within: @read_count(count) }
+  @promises.push(promise)
+}
+
 fn Reader.read_count(self, word: Str) -> Int {
   if word.to_int() is some(count) and count >= 1 { return count }
   fail @mistake("expected a whole number from 1 to {Int.max_value()}, and found {word}")
@@ -155,6 +164,7 @@ fn Reader.finish(self) -> Script {
     generator: @generator,
     counters: @counters,
     histories: @histories,
+    promises: @promises,
   }
 }
 

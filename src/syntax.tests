@@ -85,3 +85,9 @@ test "a table has to keep something to pick while it avoids repeats" {
   expect complaint("table t\navoid all\navoid last 1")
     == "3: this table already has an `avoid` line"
 }
+
+test "a promise may come before the tables" {
+  script = parse("promise a within 5\ntable t\n1 give a")
+  expect script.start == 1 and script.promises == [Promise { prize: 0, within: 5 }]
+  expect complaint("promise a in 5") == "1: expected `promise NAME within N`"
+}

@@ -1,0 +1,95 @@
+// Writes an audit for people.
+import unicode
+import ./audit { Audit, PromiseCheck }
+import ./drought { DryRun }
+import ./figures { percent }
+import ./script { PrizeId, Script }
+
+// An example is cut short after this many streaks of one reward.
+const max_streaks = 12
+
+pub fn text(script: Script, audit: Audit) -> Text {
+  sections: List<Text> = [
+    "Solved {audit.states.with_noun("state", "states")}. A figure with ~ is rounded, and the rest are exact.\n",
+    odds(script, audit),
+    waits(script, audit),
+    promises(script, audit),
+    "{audit.problems().with_noun("problem", "problems")} found.\n",
+  ]
+
+  sections.filter(section => not section.is_empty()).join("\n")
+}
+
+// A table of figures with a row for each prize.
+fn by_prize(script: Script, headings: [Text], cells: fn(PrizeId) -> List<Text>) -> Text {
+  var rows: List<List<Text>> = [copy headings]
+  for id, prize in script.prizes {
+    if id == script.start { continue }
+    name = if prize.table is none { prize.name } else { "{prize.name} (table)" }
+    rows.push([name] + cells(id))
+  }
+
+  unicode.format_table(rows, List.filled_by(headings.size, at => if at == 0 {
+    unicode.Align.left
+  } else {
+    :right
+  }))
+}
+
+fn odds(script: Script, audit: Audit) -> Text {
+  by_prize(script, ["ODDS", "first attempt"], id => [percent(audit.prizes[id].first)])
+}
+
+fn waits(script: Script, audit: Audit) -> Text {
+  by_prize(script, ["ATTEMPTS NEEDED", "worst"], id => [worst(audit.prizes[id].worst_wait)])
+}
+
+fn worst(wait: Int?) -> Text {
+  if wait is some(attempts) { "{attempts}" } else { "no limit" }
+}
+
+fn promises(script: Script, audit: Audit) -> Text {
+  if audit.promises.is_empty() { return "" }
+  "PROMISES\n{audit.promises.map(check => verdict(script, audit, check)).join("")}"
+}
+
+fn verdict(script: Script, audit: Audit, check: PromiseCheck) -> Text {
+  promise = "{script.prizes[check.promise.prize].name} within {check.promise.within}"
+  run = check.counterexample else return "{promise}: guaranteed\n"
+  truth = if audit.prizes[check.promise.prize].worst_wait is some(attempts) {
+    "it can take {attempts} attempts"
+  } else {
+    "it can be missed forever"
+  }
+
+  "{promise}: BROKEN, since {truth}\n  {example(script, run)}\n"
+}
+
+fn example(script: Script, run: DryRun) -> Text {
+  who = if run.before.is_empty() {
+    "A new player"
+  } else {
+    "After {streaks(script, run.before)}, a player"
+  }
+
+  var parts = List<Text>()
+  if not run.misses.is_empty() { parts.push(streaks(script, run.misses)) }
+  if not run.repeating.is_empty() {
+    parts.push("({streaks(script, run.repeating)}) over and over")
+  }
+
+  "{who} can get {parts.join(", then ")}."
+}
+
+// Lists rewards as in "coins x9, sword".
+fn streaks(script: Script, rewards: [PrizeId]) -> Text {
+  var parts = List<Text>(), listed = 0
+  for streak in rewards.chunks_by(reward => reward) {
+    if parts.size == max_streaks { return "{parts.join(", ")} and {rewards.size - listed} more" }
+    name = script.prizes[streak[0]].name
+    parts.push(if streak.size == 1 { name } else { "{name} x{streak.size}" })
+    listed += streak.size
+  }
+
+  parts.join(", ")
+}

@@ -1,0 +1,35 @@
+import ./helpers { parse }
+
+fn report_on(tables: Str) -> Text {
+  script = parse(tables)
+  text(script, audit.run(script, 10_000))
+}
+
+test "a promise is guaranteed up to its very limit" {
+  pity = "table t; 9 give coins; after 9 misses give sword"
+  expect report_on("{pity}; promise sword within 10").contains("sword within 10: guaranteed\n")
+  expect report_on("{pity}; promise sword within 9").contains(
+    "sword within 9: BROKEN, since it can take 10 attempts\n  A new player can get coins x9.\n"
+  )
+}
+
+test "an example says how a player came to be in a bad state" {
+  expect report_on("table t; avoid all; 1 give a; 1 give b; 1 give c; promise a within 4")
+    .contains("  After a, a player can get b, c, b, c.\n")
+}
+
+test "an example that goes round a loop is only written once" {
+  expect report_on(
+    "table t; avoid last 1; 1 give a; 1 give b; 1 give c; promise c within 999999999999"
+  ).contains("missed forever\n  A new player can get a, then (b, a) over and over.\n")
+}
+
+test "a long example is cut short" {
+  expect report_on(
+    "table t; avoid last 1; 1 give a; 1 give b; after 30 misses give c; promise c within 20"
+  ).contains("can get a, b, a, b, a, b, a, b, a, b, a, b and 8 more.\n")
+}
+
+test "a promise of something that no table gives is broken" {
+  expect report_on("table t; 1 give a; promise dragon within 5").contains("dragon within 5: BROKEN")
+}
