@@ -1,0 +1,46 @@
+fn nat(n: u64) -> Nat { Nat.from_u64(n) }
+
+fn equation(scale: u64, constant: u64, terms: [(Int, u64)]) -> Equation {
+  Equation {
+    scale: nat(scale),
+    constant: nat(constant),
+    terms: terms.map(((unknown, factor)) => Term { unknown, factor: nat(factor) }),
+  }
+}
+
+// 3x = 1 + y and 4y = 2 + x + y, so x is 5/8 and y is 7/8.
+fn pair() -> List<Equation> { [equation(3, 1, [(1, 1)]), equation(4, 2, [(0, 1), (1, 1)])] }
+
+fn solution(tops: [u64], bottom: u64) -> Solution {
+  Solution { tops: tops.map(nat), bottom: nat(bottom) }
+}
+
+test "Go solves two equations" { expect solve(pair()) == solution([5, 7], 8) }
+
+test "a wrong answer from Go is never used" {
+  Solver.solve.answer_next(
+    each(
+      :ok(solution([5, 8], 8)),
+      :ok(solution([5000001, 7000000], 8000000)),
+      :ok(solution([0, 0], 0)),
+      :ok(solution([5], 8)),
+      :ok(solution([5, 7, 0], 8)),
+      :malformed,
+    )
+  )
+
+  expect solve(pair()) fails Unsolved {}
+}
+
+type Factor = u32 where it > 0
+
+test "Go solves any system whose scales outweigh its terms" (
+  rows: List<(Factor, u32, List<(u8, Factor)>)>,
+) {
+  equations = rows.map(((extra, constant, terms)) => {
+    scale = terms.sum(((_, factor)) => u64(factor)) + extra
+    equation(scale, constant, terms.map(((at, factor)) => (Int(at) % rows.size, u64(factor))))
+  })
+
+  expect solve(equations).tops.size == rows.size
+}
