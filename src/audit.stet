@@ -2,7 +2,9 @@
 import ./chain { Allowance, Chain }
 import ./drought { DryRun, can_anyone_miss }
 import ./fraction { Fraction }
+import ./odds { Wait }
 import ./script { PrizeId, Promise, Script }
+import ./track
 
 pub data Audit {
   states: Size,
@@ -12,6 +14,8 @@ pub data Audit {
 
 pub data PrizeOdds {
   first: Fraction,  // on a new player's first attempt
+  long_run: Fraction,
+  wait: Wait,
   worst_wait: Int?,
 }
 
@@ -31,8 +35,11 @@ pub fn run(script: Script, allowance: Allowance) -> Audit {
 }
 
 fn odds_of(states: Chain, prize: PrizeId) -> PrizeOdds {
+  hits = track.of(states, prize)
   PrizeOdds {
     first: states.states[0].chance(outcome => outcome.path.has(prize)),
+    long_run: odds.long_run(hits),
+    wait: odds.first_hit(hits),
     worst_wait: drought.worst_wait(states, prize),
   }
 }

@@ -66,6 +66,25 @@ fn least_common_multiple(a: Nat, b: Nat) -> Nat {
   a.mul(exact_quotient(b, a.gcd(b)))
 }
 
+// Has one ticket for each key, which weighs as much as all the tickets that have that key.
+pub fn Lottery.grouped<T, K: Key + Copy + Owned>(self, key: fn(T) -> K) -> Lottery<K> {
+  var tickets = List<Ticket<K>>(), positions = Map<K, Int>()
+  for done, ticket in @tickets {
+    invariant weight_of(tickets) == weight_of(@tickets[..done])
+    invariant every group in tickets { group.weight.value() > 0 }
+
+    value = key(ticket.value)
+    at = positions.get_or_insert(value, tickets.size)
+    if at == tickets.size {
+      tickets.push(Ticket { weight: ticket.weight, value })
+    } else {
+      tickets[at].weight = tickets[at].weight.add(ticket.weight)
+    }
+  }
+
+  Lottery { tickets, total: @total }
+}
+
 // The weight of the tickets that pass a test.
 pub fn Lottery.weight_where(self, test: fn(T) -> Bool) -> Nat {
   var weight = Nat.zero()

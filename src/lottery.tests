@@ -15,3 +15,8 @@ test "the chances of two draws in a row are multiplied" {
   expect both.chance(value => value == 1) == Fraction.of(3, 12)
   expect both.chance(value => value == 2) == Fraction.of(10, 18)
 }
+
+test "tickets with the same key become one" {
+  grouped = numbered([1, 2, 4]).grouped(value => value % 2)
+  expect grouped.tickets.map(ticket => "{ticket.value}: {ticket.weight}") == ["0: 5", "1: 2"]
+}

@@ -8,6 +8,7 @@ import ./attempt
 import ./audit
 import ./chain { Allowance, Refusal }
 import ./report
+import ./solver
 import ./syntax
 
 // Works out the exact odds of a game's reward tables.
@@ -53,8 +54,14 @@ fn run(options: Options) -> Exit {
     fail Failure { exit: :bad_input, message: "{options.file}:{mistake.line}: {mistake.message}" }
   }
 
-  findings = audit.run(script, options.max_states) catch refusal {
-    fail Failure { exit: :too_large, message: explain(refusal, options.max_states) }
+  findings = audit.run(script, options.max_states) catch e {
+    fail match e {
+      Refusal(refusal) => Failure {
+        exit: :too_large,
+        message: explain(refusal, options.max_states),
+      }
+      solver.Unsolved(_) => Failure { exit: :no_report, message: "the solver gave no exact answer" }
+    }
   }
 
   io.write_stdout(report.text(script, findings)) catch e {

@@ -22,15 +22,15 @@ test "the report on a file, or on standard input" with scenarios {
   report = """
     Solved 1 state. A figure with ~ is rounded, and the rest are exact.
 
-    ODDS          first attempt
-    coins             ~91.6667%
-    rare (table)            25%
-    sword             ~8.33333%
+    ODDS          first attempt   long run
+    coins             ~91.6667%  ~91.6667%
+    rare (table)            25%        25%
+    sword             ~8.33333%  ~8.33333%
 
-    ATTEMPTS NEEDED     worst
-    coins            no limit
-    rare (table)     no limit
-    sword            no limit
+    ATTEMPTS NEEDED      mean     worst
+    coins            ~1.09091  no limit
+    rare (table)            4  no limit
+    sword                  12  no limit
 
     0 problems found.
 
@@ -76,5 +76,12 @@ test "tables past the allowance exit with 3, and get no report" with scenarios {
       == refusal(3, "the tables have more than 9 states; --max-states allows more")
     expect run_command("- --max-states 1", input: wide)
       == refusal(3, "the states have more than 100 outcomes; --max-states allows more")
+  })
+}
+
+test "without an exact answer from the solver, there's no report" with scenarios {
+  with_tool(() => {
+    solver.Solver.solve.answer_next(:malformed)
+    expect run_command("chest.loot") == refusal(4, "the solver gave no exact answer")
   })
 }

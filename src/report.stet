@@ -2,7 +2,9 @@
 import unicode
 import ./audit { Audit, PromiseCheck }
 import ./drought { DryRun }
-import ./figures { percent }
+import ./figures { decimal, percent }
+import ./fraction { Fraction }
+import ./odds { Wait }
 import ./script { PrizeId, Script }
 
 // An example is cut short after this many streaks of one reward.
@@ -11,7 +13,7 @@ const max_streaks = 12
 pub fn text(script: Script, audit: Audit) -> Text {
   sections: List<Text> = [
     "Solved {audit.states.with_noun("state", "states")}. A figure with ~ is rounded, and the rest are exact.\n",
-    odds(script, audit),
+    chances(script, audit),
     waits(script, audit),
     promises(script, audit),
     "{audit.problems().with_noun("problem", "problems")} found.\n",
@@ -36,12 +38,27 @@ fn by_prize(script: Script, headings: [Text], cells: fn(PrizeId) -> List<Text>) 
   }))
 }
 
-fn odds(script: Script, audit: Audit) -> Text {
-  by_prize(script, ["ODDS", "first attempt"], id => [percent(audit.prizes[id].first)])
+fn chances(script: Script, audit: Audit) -> Text {
+  by_prize(script, ["ODDS", "first attempt", "long run"], id => {
+    prize = audit.prizes[id]
+    [percent(prize.first), percent(prize.long_run)]
+  })
 }
 
 fn waits(script: Script, audit: Audit) -> Text {
-  by_prize(script, ["ATTEMPTS NEEDED", "worst"], id => [worst(audit.prizes[id].worst_wait)])
+  by_prize(script, ["ATTEMPTS NEEDED", "mean", "worst"], id => {
+    prize = audit.prizes[id]
+    [mean(prize.wait), worst(prize.worst_wait)]
+  })
+}
+
+fn mean(wait: Wait) -> Text {
+  if wait.mean is some(attempts) { return decimal(attempts) }
+  if wait.ever.is_zero() {
+    "never"
+  } else {
+    "{percent(wait.ever.distance(Fraction.of(1)))} never get it"
+  }
 }
 
 fn worst(wait: Int?) -> Text {

@@ -33,3 +33,8 @@ test "a long example is cut short" {
 test "a promise of something that no table gives is broken" {
   expect report_on("table t; 1 give a; promise dragon within 5").contains("dragon within 5: BROKEN")
 }
+
+test "a prize that some players never get has no mean" {
+  expect report_on("table t; 1 give coins; 1 give sword; after 2 misses of sword give coins")
+    .contains("25% never get it")
+}
