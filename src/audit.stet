@@ -2,6 +2,7 @@
 import ./chain { Allowance, Chain }
 import ./drought { DryRun, can_anyone_miss }
 import ./fraction { Fraction }
+import ./merging
 import ./odds { Wait }
 import ./script { PrizeId, Promise, Script }
 import ./track
@@ -35,7 +36,7 @@ pub fn run(script: Script, allowance: Allowance) -> Audit {
 }
 
 fn odds_of(states: Chain, prize: PrizeId) -> PrizeOdds {
-  hits = track.of(states, prize)
+  hits = merging.merged(track.of(states, prize))
   PrizeOdds {
     first: states.states[0].chance(outcome => outcome.path.has(prize)),
     long_run: odds.long_run(hits),
