@@ -1,3 +1,3 @@
-module glue
+module lootodds
 
 go 1.22
