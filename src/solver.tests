@@ -1,3 +1,5 @@
+import random
+
 fn nat(n: u64) -> Nat { Nat.from_u64(n) }
 
 fn equation(scale: u64, constant: u64, terms: [(Int, u64)]) -> Equation {
@@ -43,4 +45,28 @@ test "Go solves any system whose scales outweigh its terms" (
   })
 
   expect solve(equations).tops.size == rows.size
+}
+
+// Each unknown is in every equation, so Go has to find the answer digit by digit.
+fn dense(size: Size, scale: u64, own_factor: u64, seed: u64) -> List<Equation> {
+  var rng = random.new(seed)
+  List.filled_by(size, row => {
+    terms = List.filled_by(
+      size,
+      at => (at, if at == row { own_factor } else { u64(1 + rng.below(1000)) }),
+    )
+    equation(scale, u64(rng.below(3)), terms)
+  })
+}
+
+type Unknowns = Int where 0 <= it <= 20
+
+test "Go solves a dense system" (size: Unknowns, extra: u32, seed: u64) {
+  expect solve(dense(size, 20_000 + u64(extra), 7, seed)).tops.size == size
+}
+
+test "Go takes another prime if its first one divides a scale or a pivot" {
+  first_prime: u64 = (1 << 63) - 25
+  own_factor = each(u64(1), 2)
+  expect solve(dense(6, first_prime + each(0, own_factor), own_factor, 1)).tops.size == 6
 }

@@ -1,10 +1,7 @@
 // Package linear solves sparse linear equations in exact rationals.
 package linear
 
-import (
-	"math"
-	"math/big"
-)
+import "math/big"
 
 // Row i says that x[i] is Constant plus each term's Factor times x[Unknown].
 type Row struct {
@@ -25,14 +22,14 @@ func Solve(rows []Row) (tops []*big.Int, bottom *big.Int) {
 		terms[i], constants[i] = row.Terms, row.Constant
 	}
 
+	// Counters go this way, since each of their states has few ways in or few ways out.
 	e := newElimination[*big.Rat](rationals{}, terms)
-	if !e.run(math.MaxInt) {
+	if !e.run(0) {
 		panic("the equations don't have just one solution")
 	}
 	e.carry(constants)
 
-	values := make([]ratio, len(rows))
-	bottom = big.NewInt(1)
+	values, bottom := solveRest(e, constants)
 
 	// The first pass finds the common bottom. Doing it all again over that bottom is much quicker
 	// than multiplying up each value that was found over a smaller one.
@@ -44,10 +41,35 @@ func Solve(rows []Row) (tops []*big.Int, bottom *big.Int) {
 		}
 	}
 
-	for i := range values {
-		tops = append(tops, values[i].topOver(bottom))
+	return topsOver(values, bottom), bottom
+}
+
+// solveRest finds the values of the unknowns that haven't been eliminated.
+func solveRest(e *elimination[*big.Rat], constants []*big.Rat) (values []ratio, bottom *big.Int) {
+	var unknowns []int
+	positions := map[int]int{}
+	for unknown, factors := range e.rows {
+		if factors != nil {
+			positions[unknown] = len(unknowns)
+			unknowns = append(unknowns, unknown)
+		}
 	}
-	return tops, bottom
+
+	rows := make([]wholeRow, len(unknowns))
+	for at, unknown := range unknowns {
+		row := Row{Constant: constants[unknown]}
+		for other, factor := range e.rows[unknown] {
+			row.Terms = append(row.Terms, Term[*big.Rat]{positions[other], factor})
+		}
+		rows[at] = clearFractions(row)
+	}
+
+	tops, bottom := solveByLifting(rows)
+	values = make([]ratio, len(e.rows))
+	for at, unknown := range unknowns {
+		values[unknown] = ratio{tops[at], bottom}
+	}
+	return values, bottom
 }
 
 // A ratio isn't kept in lowest terms, as a big.Rat is. Reducing long numbers would take far longer
@@ -61,6 +83,14 @@ func (r *ratio) topOver(bottom *big.Int) *big.Int {
 		r.top, r.bottom = factor.Mul(factor, r.top), bottom
 	}
 	return r.top
+}
+
+func topsOver(values []ratio, bottom *big.Int) []*big.Int {
+	tops := make([]*big.Int, len(values))
+	for i := range values {
+		tops[i] = values[i].topOver(bottom)
+	}
+	return tops
 }
 
 // evaluate returns a row's value over bottom, or over the least multiple of it that will do.
