@@ -4,6 +4,7 @@ import ./drought { DryRun, can_anyone_miss }
 import ./fraction { Fraction }
 import ./merging
 import ./odds { Wait }
+import ./percentiles { Horizon, Percentile }
 import ./script { PrizeId, Promise, Script }
 import ./track
 
@@ -17,16 +18,17 @@ pub data PrizeOdds {
   first: Fraction,  // on a new player's first attempt
   long_run: Fraction,
   wait: Wait,
+  percentiles: List<Percentile>,  // for each of `Rank.all`
   worst_wait: Int?,
 }
 
 // A promise is kept if it has no counterexample.
 pub data PromiseCheck { promise: Promise, counterexample: DryRun? }
 
-pub fn run(script: Script, allowance: Allowance) -> Audit {
+pub fn run(script: Script, allowance: Allowance, horizon: Horizon) -> Audit {
   states = chain.explore(script, allowance)
   var prizes = List<PrizeOdds>()
-  for prize in 0..script.prizes.size { prizes.push(odds_of(states, prize)) }
+  for prize in 0..script.prizes.size { prizes.push(odds_of(states, prize, horizon)) }
 
   Audit {
     states: states.states.size,
@@ -35,12 +37,14 @@ pub fn run(script: Script, allowance: Allowance) -> Audit {
   }
 }
 
-fn odds_of(states: Chain, prize: PrizeId) -> PrizeOdds {
+fn odds_of(states: Chain, prize: PrizeId, horizon: Horizon) -> PrizeOdds {
   hits = merging.merged(track.of(states, prize))
+  wait = odds.first_hit(hits)
   PrizeOdds {
     first: states.states[0].chance(outcome => outcome.path.has(prize)),
     long_run: odds.long_run(hits),
-    wait: odds.first_hit(hits),
+    wait,
+    percentiles: percentiles.find(hits, wait.ever, horizon),
     worst_wait: drought.worst_wait(states, prize),
   }
 }

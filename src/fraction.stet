@@ -57,3 +57,9 @@ pub fn exact_quotient(number: Nat, factor: Nat) -> Nat {
   if not division.remainder.is_zero() { panic("a factor leaves no remainder") }
   division.quotient
 }
+
+pub fn least_common_multiple(a: Nat, b: Nat) -> Nat {
+  claim if a.value() > 0 and b.value() > 0 { result.value() > 0 }
+
+  a.mul(exact_quotient(b, a.gcd(b)))
+}

@@ -1,6 +1,6 @@
 // A probability distribution. Each ticket's chance is its weight over the lottery's total.
 import big { Nat }
-import ./fraction { Fraction, exact_quotient }
+import ./fraction { Fraction, exact_quotient, least_common_multiple }
 
 pub data Ticket<T> { weight: Nat, value: T }
 
@@ -58,12 +58,6 @@ fn scaled<T: Copy>(tickets: [Ticket<T>], factor: Nat) -> List<Ticket<T>> {
   }
 
   tickets.map(ticket => Ticket { weight: ticket.weight.mul(factor), value: ticket.value })
-}
-
-fn least_common_multiple(a: Nat, b: Nat) -> Nat {
-  claim if a.value() > 0 and b.value() > 0 { result.value() > 0 }
-
-  a.mul(exact_quotient(b, a.gcd(b)))
 }
 
 // Has one ticket for each key, which weighs as much as all the tickets that have that key.

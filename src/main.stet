@@ -7,6 +7,7 @@ import system
 import ./attempt
 import ./audit
 import ./chain { Allowance, Refusal }
+import ./percentiles { Horizon }
 import ./report
 import ./solver
 import ./syntax
@@ -15,9 +16,12 @@ import ./syntax
 data Options {
   file: cli.FileOrDash,            // the tables, or - for standard input
   max_states: Allowance = 10_000,  // refuse tables that have more states than this
+  horizon: Horizon = 1_000_000,    // follow unlucky players for this many attempts
 }
 
-Options is cli.Cli { file as "FILE", max_states as "--max-states N" }
+Options is cli.Cli {
+  file as "FILE", max_states as "--max-states N", horizon as "--horizon N"
+}
 
 table Exit       | code: u8 {
   success        | 0
@@ -54,7 +58,7 @@ fn run(options: Options) -> Exit {
     fail Failure { exit: :bad_input, message: "{options.file}:{mistake.line}: {mistake.message}" }
   }
 
-  findings = audit.run(script, options.max_states) catch e {
+  findings = audit.run(script, options.max_states, options.horizon) catch e {
     fail match e {
       Refusal(refusal) => Failure {
         exit: :too_large,

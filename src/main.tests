@@ -27,10 +27,10 @@ test "the report on a file, or on standard input" with scenarios {
     rare (table)            25%        25%
     sword             ~8.33333%  ~8.33333%
 
-    ATTEMPTS NEEDED      mean     worst
-    coins            ~1.09091  no limit
-    rare (table)            4  no limit
-    sword                  12  no limit
+    ATTEMPTS NEEDED      mean  50% by  90% by  99% by     worst
+    coins            ~1.09091       1       1       2  no limit
+    rare (table)            4       3       9      17  no limit
+    sword                  12       8      27      53  no limit
 
     0 problems found.
 

@@ -5,6 +5,7 @@ import ./drought { DryRun }
 import ./figures { decimal, percent }
 import ./fraction { Fraction }
 import ./odds { Wait }
+import ./percentiles { Percentile, Rank }
 import ./script { PrizeId, Script }
 
 // An example is cut short after this many streaks of one reward.
@@ -46,9 +47,12 @@ fn chances(script: Script, audit: Audit) -> Text {
 }
 
 fn waits(script: Script, audit: Audit) -> Text {
-  by_prize(script, ["ATTEMPTS NEEDED", "mean", "worst"], id => {
+  var headings: List<Text> = ["ATTEMPTS NEEDED", "mean"]
+  for rank in Rank.all { headings.push("{rank.percent}% by") }
+  headings.push("worst")
+  by_prize(script, headings, id => {
     prize = audit.prizes[id]
-    [mean(prize.wait), worst(prize.worst_wait)]
+    [mean(prize.wait)] + prize.percentiles.map(percentile) + [worst(prize.worst_wait)]
   })
 }
 
@@ -58,6 +62,14 @@ fn mean(wait: Wait) -> Text {
     "never"
   } else {
     "{percent(wait.ever.distance(Fraction.of(1)))} never get it"
+  }
+}
+
+fn percentile(wait: Percentile) -> Text {
+  match wait {
+    :attempts(count) => "{count}"
+    :more_than(horizon) => ">{horizon}"
+    :not_ever => "never"
   }
 }
 

@@ -2,7 +2,7 @@ import ./helpers { parse }
 
 fn report_on(tables: Str) -> Text {
   script = parse(tables)
-  text(script, audit.run(script, 10_000))
+  text(script, audit.run(script, 10_000, 1000))
 }
 
 test "a promise is guaranteed up to its very limit" {
@@ -37,4 +37,9 @@ test "a promise of something that no table gives is broken" {
 test "a prize that some players never get has no mean" {
   expect report_on("table t; 1 give coins; 1 give sword; after 2 misses of sword give coins")
     .contains("25% never get it")
+}
+
+test "a wait past the horizon is marked as a bound" {
+  expect report_on("table t; 999 give coins; 1 give sword")
+    .contains("1000     693   >1000   >1000  no limit")
 }

@@ -1,0 +1,73 @@
+import ./helpers { game }
+import ./merging
+import ./model { Name, Sample }
+import ./odds
+import ./track
+
+fn ranks(text: Str, horizon: Horizon = 1_000_000) -> List<Percentile> {
+  played = game(text)
+  sword = track.of(played.chain, played.id("sword"))
+  find(sword, odds.first_hit(sword).ever, horizon)
+}
+
+fn counts(attempts: [Int]) -> List<Percentile> { attempts.map(n => Percentile.attempts(n)) }
+
+test "a plain table's wait is geometric, until a guarantee ends it" {
+  expect ranks("table t; 99 give coins; 1 give sword") == counts([69, 230, 459])
+  expect ranks("table t; 99 give coins; 1 give sword; after 299 misses give sword")
+    == counts([69, 230, 300])
+  expect ranks("table t; 99999 give coins; 1 give sword") == counts([69_315, 230_258, 460_515])
+}
+
+test "a tie counts, and a hair short of one doesn't" {
+  expect ranks("table t; 1 give coins; 1 give sword") == counts([1, 4, 7])
+  expect ranks("table t; 1 give coins; 9 give sword") == counts([1, 1, 2])
+  expect ranks("table t; 1{"0".repeat(29)}1 give coins; 9{"0".repeat(30)} give sword")
+    == counts([1, 2, 3])
+}
+
+test "past the horizon, a wait is only given as a bound" {
+  plain = "table t; 99 give coins; 1 give sword"
+  expect ranks(plain, 230) == [:attempts(69), :attempts(230), :more_than(230)]
+  expect ranks(plain, 229) == [:attempts(69), :more_than(229), :more_than(229)]
+}
+
+test "players who never get the prize count as the unluckiest" {
+  expect ranks("table t; 1 give coins; 0 give sword") == [:not_ever, :not_ever, :not_ever]
+  expect ranks("table t; 1 give coins; 1 give sword; after 1 miss of sword give coins")
+    == [:attempts(1), :not_ever, :not_ever]
+
+  // Half of the players get the sword in the end, but there's no attempt by which they all have.
+  expect ranks("""
+    table t; 1 give coins; 1 roll u
+    table u; 1 give rags; 1 give sword; after 1 miss of sword give rags
+    """)
+    == [:not_ever, :not_ever, :not_ever]
+}
+
+test "the bounds hold the exact chance, and give the exact count" (sample: Sample, name: Name) {
+  played = game(sample.text())
+  hits = merging.merged(track.of(played.chain, played.id(name.name)))
+  var waiting = Waiting(hits), exact = List.filled(hits.states.size, Fraction.of(1))
+  for _ in 0..6 {
+    waiting.add_attempt()
+    exact = hits.states.map(state => {
+      var sum = Fraction.of(0)
+      for ticket in state.tickets.filter(ticket => not ticket.value.is_hit) {
+        sum = sum.add(Fraction(ticket.weight, state.total).mul(exact[ticket.value.next]))
+      }
+
+      sum
+    })
+
+    for at, chance in waiting.chances {
+      expect not exact[at].is_below(Fraction.of(u64(chance.low), certainty))
+      expect not Fraction.of(u64(chance.high), certainty).is_below(exact[at])
+    }
+  }
+
+  found = find(hits, odds.first_hit(hits).ever, 50)
+  for at, rank in Rank.all {
+    expect count_exactly(hits, rank, 50) == if found[at] is :attempts(n) { n } else { none }
+  }
+}
