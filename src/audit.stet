@@ -1,12 +1,12 @@
 // Works out everything that a report says about a script.
-import ./chain { Allowance, Chain }
+import ./chain { Allowance, Chain, Refusal }
 import ./drought { DryRun, can_anyone_miss }
 import ./fraction { Fraction }
 import ./merging
 import ./odds { Wait }
 import ./percentiles { Horizon, Percentile }
 import ./script { PrizeId, Promise, Script }
-import ./track
+import ./track { Track }
 
 pub data Audit {
   states: Size,
@@ -17,6 +17,7 @@ pub data Audit {
 pub data PrizeOdds {
   first: Fraction,  // on a new player's first attempt
   long_run: Fraction,
+  fair_long_run: Fraction?,  // with perfect random numbers, if the script has a limited range
   wait: Wait,
   percentiles: List<Percentile>,  // for each of `Rank.all`
   worst_wait: Int?,
@@ -27,8 +28,9 @@ pub data PromiseCheck { promise: Promise, counterexample: DryRun? }
 
 pub fn run(script: Script, allowance: Allowance, horizon: Horizon) -> Audit {
   states = chain.explore(script, allowance)
+  fair_states = with_perfect_numbers(script, allowance)
   var prizes = List<PrizeOdds>()
-  for prize in 0..script.prizes.size { prizes.push(odds_of(states, prize, horizon)) }
+  for prize in 0..script.prizes.size { prizes.push(odds_of(states, fair_states, prize, horizon)) }
 
   Audit {
     states: states.states.size,
@@ -37,12 +39,29 @@ pub fn run(script: Script, allowance: Allowance, horizon: Horizon) -> Audit {
   }
 }
 
-fn odds_of(states: Chain, prize: PrizeId, horizon: Horizon) -> PrizeOdds {
-  hits = merging.merged(track.of(states, prize))
+// The script fits the allowance, but the one that its bias is measured against doesn't.
+pub data NoBaseline { refusal: Refusal }
+
+fn with_perfect_numbers(script: Script, allowance: Allowance) -> Chain? {
+  if script.generator is none { return none }
+  chain.explore(Script { ..script, generator: none }, allowance) catch refusal {
+    fail NoBaseline { refusal }
+  }
+}
+
+fn track_of(states: Chain, prize: PrizeId) -> Track { merging.merged(track.of(states, prize)) }
+
+fn odds_of(states: Chain, fair_states: Chain?, prize: PrizeId, horizon: Horizon) -> PrizeOdds {
+  hits = track_of(states, prize)
   wait = odds.first_hit(hits)
   PrizeOdds {
     first: states.states[0].chance(outcome => outcome.path.has(prize)),
     long_run: odds.long_run(hits),
+    fair_long_run: if fair_states is some(fair) {
+      odds.long_run(track_of(fair, prize))
+    } else {
+      none
+    },
     wait,
     percentiles: percentiles.find(hits, wait.ever, horizon),
     worst_wait: drought.worst_wait(states, prize),

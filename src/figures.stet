@@ -46,6 +46,13 @@ pub fn decimal(number: Fraction) -> Text {
 
 pub fn percent(chance: Fraction) -> Text { "{decimal(chance.mul(Fraction.of(100)))}%" }
 
+// How much more or less than `base` a number is, as a percentage of it.
+pub fn change(base: Fraction, number: Fraction) -> Text {
+  if number == base { return "none" }
+  size = percent(number.distance(base).div(base) else return "up from 0")
+  "{if number.is_below(base) { "down" } else { "up" }} {size}"
+}
+
 // Puts a point before the last `places` digits. A rounded number keeps its final zeros, which show
 // how close it is.
 fn with_point(digits: Str, places: Size, is_exact: Bool) -> Text {

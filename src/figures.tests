@@ -14,6 +14,13 @@ test "a rounded decimal is marked, however close it is" {
   expect decimal(Fraction.of(1, 1_000_000_000_001)) == "~1.000000e-12"
 }
 
+test "a change is measured against its base" {
+  expect change(Fraction.of(1, 100), Fraction.of(3, 256)) == "up 17.1875%"
+  expect change(Fraction.of(3), Fraction.of(2)) == "down ~33.3333%"
+  expect change(Fraction.of(0), Fraction.of(0)) == "none"
+  expect change(Fraction.of(0), Fraction.of(1)) == "up from 0"
+}
+
 type Bottom = u64 where it > 0
 
 test "a decimal reads back as the same number unless it's marked" (top: u64, bottom: Bottom) {

@@ -35,6 +35,12 @@ pub fn Fraction.mul(self, other: Fraction) -> Fraction {
   Fraction(@top.mul(other.top), @bottom.mul(other.bottom))
 }
 
+// Returns none if `other` is zero.
+pub fn Fraction.div(self, other: Fraction) -> Fraction? {
+  if other.is_zero() { return none }
+  Fraction(@top.mul(other.bottom), @bottom.mul(other.top))
+}
+
 // How far apart the two are, whichever is larger.
 pub fn Fraction.distance(self, other: Fraction) -> Fraction {
   mine = @top.mul(other.bottom)

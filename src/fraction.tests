@@ -13,5 +13,6 @@ test "arithmetic agrees with whole numbers" (a: u16, b: Bottom, c: u16, d: Botto
   expect left.add(right) == Fraction.of(ad + cb, bd)
   expect left.mul(right) == Fraction.of(u64(a) * u64(c), bd)
   expect left.distance(right) == Fraction.of(max(ad, cb) - min(ad, cb), bd)
+  expect left.div(right) == if c == 0 { none } else { Fraction.of(ad, cb) }
   expect left.is_below(right) == (ad < cb)
 }

@@ -64,6 +64,10 @@ fn run(options: Options) -> Exit {
         exit: :too_large,
         message: explain(refusal, options.max_states),
       }
+      audit.NoBaseline(baseline) => Failure {
+        exit: :too_large,
+        message: "without the bias, {explain(baseline.refusal, options.max_states)}",
+      }
       solver.Unsolved(_) => Failure { exit: :no_report, message: "the solver gave no exact answer" }
     }
   }

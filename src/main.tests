@@ -79,6 +79,16 @@ test "tables past the allowance exit with 3, and get no report" with scenarios {
   })
 }
 
+test "the allowance also covers the tables that a bias is measured against" with scenarios {
+  stuck = "random 0..0 modulo\ntable t\n1 give sword\n1 give coins\nafter 9 misses give sword"
+  with_tool(() => {
+    expect run_command("- --max-states 9", input: stuck) == refusal(
+      3,
+      "without the bias, the tables have more than 9 states; --max-states allows more",
+    )
+  })
+}
+
 test "without an exact answer from the solver, there's no report" with scenarios {
   with_tool(() => {
     solver.Solver.solve.answer_next(:malformed)

@@ -2,7 +2,7 @@
 import unicode
 import ./audit { Audit, PromiseCheck }
 import ./drought { DryRun }
-import ./figures { decimal, percent }
+import ./figures { change, decimal, percent }
 import ./fraction { Fraction }
 import ./odds { Wait }
 import ./percentiles { Percentile, Rank }
@@ -40,9 +40,16 @@ fn by_prize(script: Script, headings: [Text], cells: fn(PrizeId) -> List<Text>) 
 }
 
 fn chances(script: Script, audit: Audit) -> Text {
-  by_prize(script, ["ODDS", "first attempt", "long run"], id => {
+  var headings: List<Text> = ["ODDS", "first attempt", "long run"]
+  if script.generator is not none { headings.extend(["without bias", "bias"]) }
+  by_prize(script, headings, id => {
     prize = audit.prizes[id]
-    [percent(prize.first), percent(prize.long_run)]
+    var cells: List<Text> = [percent(prize.first), percent(prize.long_run)]
+    if prize.fair_long_run is some(fair) {
+      cells.extend([percent(fair), change(fair, prize.long_run)])
+    }
+
+    cells
   })
 }
 

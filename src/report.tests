@@ -43,3 +43,11 @@ test "a wait past the horizon is marked as a bound" {
   expect report_on("table t; 999 give coins; 1 give sword")
     .contains("1000     693   >1000   >1000  no limit")
 }
+
+test "the bias is the change from perfect random numbers" {
+  expect report_on("random 0..255 modulo; table t; 1 give sword; 99 give coins").contains("""
+    ODDS   first attempt   long run  without bias             bias
+    sword      ~1.17188%  ~1.17188%            1%      up 17.1875%
+    coins      ~98.8281%  ~98.8281%           99%  down ~0.173611%
+    """)
+}
