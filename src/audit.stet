@@ -5,12 +5,14 @@ import ./fraction { Fraction }
 import ./merging
 import ./odds { Wait }
 import ./percentiles { Horizon, Percentile }
+import ./reach { Obstacle }
 import ./script { PrizeId, Promise, Script }
 import ./track { Track }
 
 pub data Audit {
   states: Size,
   prizes: List<PrizeOdds>,  // in the order of `Script.prizes`
+  unreachable: List<Unreachable>,
   promises: List<PromiseCheck>,
 }
 
@@ -23,18 +25,26 @@ pub data PrizeOdds {
   worst_wait: Int?,
 }
 
+pub data Unreachable { prize: PrizeId, obstacle: Obstacle }
+
 // A promise is kept if it has no counterexample.
 pub data PromiseCheck { promise: Promise, counterexample: DryRun? }
 
 pub fn run(script: Script, allowance: Allowance, horizon: Horizon) -> Audit {
   states = chain.explore(script, allowance)
   fair_states = with_perfect_numbers(script, allowance)
-  var prizes = List<PrizeOdds>()
-  for prize in 0..script.prizes.size { prizes.push(odds_of(states, fair_states, prize, horizon)) }
+  var prizes = List<PrizeOdds>(), unreachable = List<Unreachable>()
+  for prize in 0..script.prizes.size {
+    prizes.push(odds_of(states, fair_states, prize, horizon))
+    if reach.obstacle(script, states, fair_states, prize) is some(obstacle) {
+      unreachable.push(Unreachable { prize, obstacle })
+    }
+  }
 
   Audit {
     states: states.states.size,
     prizes,
+    unreachable,
     promises: script.promises.map(promise => check_promise(states, promise)),
   }
 }
@@ -77,4 +87,6 @@ fn check_promise(states: Chain, promise: Promise) -> PromiseCheck {
 }
 
 // How many things the designers should look at.
-pub fn Audit.problems(self) -> Int { @promises.count(check => check.counterexample is not none) }
+pub fn Audit.problems(self) -> Int {
+  @unreachable.size + @promises.count(check => check.counterexample is not none)
+}

@@ -16,11 +16,12 @@ pub fn text(script: Script, audit: Audit) -> Text {
     "Solved {audit.states.with_noun("state", "states")}. A figure with ~ is rounded, and the rest are exact.\n",
     chances(script, audit),
     waits(script, audit),
+    unreachable(script, audit),
     promises(script, audit),
     "{audit.problems().with_noun("problem", "problems")} found.\n",
   ]
 
-  sections.filter(section => not section.is_empty()).join("\n")
+  sections.filter(part => not part.is_empty()).join("\n")
 }
 
 // A table of figures with a row for each prize.
@@ -84,21 +85,29 @@ fn worst(wait: Int?) -> Text {
   if wait is some(attempts) { "{attempts}" } else { "no limit" }
 }
 
+fn section(heading: Str, items: [Text]) -> Text {
+  if items.is_empty() { "" } else { "{heading}\n{items.join("\n")}\n" }
+}
+
+fn unreachable(script: Script, audit: Audit) -> Text {
+  lines = audit.unreachable.map(lost => "{script.prizes[lost.prize].name}: {lost.obstacle.reason}")
+  section("UNREACHABLE", lines)
+}
+
 fn promises(script: Script, audit: Audit) -> Text {
-  if audit.promises.is_empty() { return "" }
-  "PROMISES\n{audit.promises.map(check => verdict(script, audit, check)).join("")}"
+  section("PROMISES", audit.promises.map(check => verdict(script, audit, check)))
 }
 
 fn verdict(script: Script, audit: Audit, check: PromiseCheck) -> Text {
   promise = "{script.prizes[check.promise.prize].name} within {check.promise.within}"
-  run = check.counterexample else return "{promise}: guaranteed\n"
+  run = check.counterexample else return "{promise}: guaranteed"
   truth = if audit.prizes[check.promise.prize].worst_wait is some(attempts) {
     "it can take {attempts} attempts"
   } else {
     "it can be missed forever"
   }
 
-  "{promise}: BROKEN, since {truth}\n  {example(script, run)}\n"
+  "{promise}: BROKEN, since {truth}\n  {example(script, run)}"
 }
 
 fn example(script: Script, run: DryRun) -> Text {

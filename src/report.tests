@@ -51,3 +51,8 @@ test "the bias is the change from perfect random numbers" {
     coins      ~98.8281%  ~98.8281%           99%  down ~0.173611%
     """)
 }
+
+test "an unreachable reward is a problem" {
+  expect report_on("table t; 1 give a; 0 give b")
+    .ends_with("\nUNREACHABLE\nb: its weight is 0\n\n1 problem found.\n")
+}

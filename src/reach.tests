@@ -1,0 +1,34 @@
+import ./helpers { game }
+import ./model { Name, Sample }
+import ./odds
+import ./track
+
+fn why(text: Str, name: Str) -> Obstacle? {
+  played = game(text)
+  fair = chain.explore(Script { ..played.script, generator: none }, 100)
+  obstacle(played.script, played.chain, fair, played.id(name))
+}
+
+test "each obstacle is named" {
+  expect why("random 0..32767 modulo; table t; 99999 give a; 1 give b", "b") == :random_range
+  expect why("table t; 1 give a; promise b within 3", "b") == :not_listed
+  expect why("table t; 1 give a; table u; 1 give b", "u") == :not_listed
+  expect why("table t; 1 give a; 0 roll u; table u; 1 give b", "b") == :no_table
+  expect why("table t; 1 give a; 0 give b; table u; 1 give b", "b") == :no_weight
+  expect why("table t; 1 give a; after 5 misses of a give b", "b") == :guarantees
+}
+
+test "a prize can be reached by a guarantee alone, or only once an entry is avoided" {
+  expect why("table t; 1 give a; 0 give b; after 50 misses give b", "b") is none
+  expect why("random 0..3 modulo; table t; avoid last 1; 9 give a; 1 give b", "b") is none
+}
+
+test "a prize is unreachable just when a new player has no chance of it" (
+  sample: Sample,
+  name: Name,
+) {
+  played = game(sample.text())
+  prize = played.id(name.name)
+  expect is_reachable(played.chain, prize)
+    == not odds.first_hit(track.of(played.chain, prize)).ever.is_zero()
+}
