@@ -6,7 +6,8 @@ import ./merging
 import ./odds { Wait }
 import ./percentiles { Horizon, Percentile }
 import ./reach { Obstacle }
-import ./script { PrizeId, Promise, Script }
+import ./script { Listing, PrizeId, Promise, Script }
+import ./shown { Agreement }
 import ./track { Track }
 
 pub data Audit {
@@ -14,6 +15,7 @@ pub data Audit {
   prizes: List<PrizeOdds>,  // in the order of `Script.prizes`
   unreachable: List<Unreachable>,
   promises: List<PromiseCheck>,
+  listings: List<ListingCheck>,
 }
 
 pub data PrizeOdds {
@@ -29,6 +31,8 @@ pub data Unreachable { prize: PrizeId, obstacle: Obstacle }
 
 // A promise is kept if it has no counterexample.
 pub data PromiseCheck { promise: Promise, counterexample: DryRun? }
+
+pub data ListingCheck { listing: Listing, real: Fraction, agreement: Agreement }
 
 pub fn run(script: Script, allowance: Allowance, horizon: Horizon) -> Audit {
   states = chain.explore(script, allowance)
@@ -46,6 +50,7 @@ pub fn run(script: Script, allowance: Allowance, horizon: Horizon) -> Audit {
     prizes,
     unreachable,
     promises: script.promises.map(promise => check_promise(states, promise)),
+    listings: script.listings.map(listing => check_listing(listing, prizes[listing.prize])),
   }
 }
 
@@ -86,7 +91,18 @@ fn check_promise(states: Chain, promise: Promise) -> PromiseCheck {
   PromiseCheck { promise, counterexample: drought.dry_run(states, promise.prize, promise.within) }
 }
 
+fn check_listing(listing: Listing, prize: PrizeOdds) -> ListingCheck {
+  real = match listing.basis {
+    :first_attempt => prize.first
+    :long_run => prize.long_run
+  }
+
+  ListingCheck { listing, real, agreement: listing.figure.compare(real) }
+}
+
 // How many things the designers should look at.
 pub fn Audit.problems(self) -> Int {
-  @unreachable.size + @promises.count(check => check.counterexample is not none)
+  @unreachable.size
+    + @promises.count(check => check.counterexample is not none)
+    + @listings.count(check => not check.agreement.is_true)
 }

@@ -1,6 +1,6 @@
 // Writes an audit for people.
 import unicode
-import ./audit { Audit, PromiseCheck }
+import ./audit { Audit, ListingCheck, PromiseCheck }
 import ./drought { DryRun }
 import ./figures { change, decimal, percent }
 import ./fraction { Fraction }
@@ -18,6 +18,7 @@ pub fn text(script: Script, audit: Audit) -> Text {
     waits(script, audit),
     unreachable(script, audit),
     promises(script, audit),
+    section("SHOWN TO PLAYERS", audit.listings.map(check => comparison(script, check))),
     "{audit.problems().with_noun("problem", "problems")} found.\n",
   ]
 
@@ -137,4 +138,18 @@ fn streaks(script: Script, rewards: [PrizeId]) -> Text {
   }
 
   parts.join(", ")
+}
+
+fn comparison(script: Script, check: ListingCheck) -> Text {
+  listing = check.listing
+  when = if listing.basis is :first_attempt { " at first" } else { "" }
+  real = "it's really {percent(check.real)} ({change(listing.figure.chance, check.real)})"
+  finding = match check.agreement {
+    :exact => "exact"
+    :rounded => "right when rounded, and {real}"
+    :overstated => "OVERSTATED, since {real}"
+    :understated => "UNDERSTATED, since {real}"
+  }
+
+  "{script.prizes[listing.prize].name} {listing.figure.text}{when}: {finding}"
 }

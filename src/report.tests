@@ -56,3 +56,21 @@ test "an unreachable reward is a problem" {
   expect report_on("table t; 1 give a; 0 give b")
     .ends_with("\nUNREACHABLE\nb: its weight is 0\n\n1 problem found.\n")
 }
+
+test "shown odds are compared with the real ones" {
+  report = report_on("""
+    table t; 1 give sword; 1 give coins; after 1 miss give sword
+    shown sword 50% at first; shown sword 67%; shown sword 50%; shown coins 1/2
+    """)
+
+  expect report.ends_with("""
+    SHOWN TO PLAYERS
+    sword 50% at first: exact
+    sword 67%: right when rounded, and it's really ~66.6667% (down ~0.497512%)
+    sword 50%: UNDERSTATED, since it's really ~66.6667% (up ~33.3333%)
+    coins 1/2: OVERSTATED, since it's really ~33.3333% (down ~33.3333%)
+
+    2 problems found.
+
+    """)
+}

@@ -1,6 +1,7 @@
 // What a file of reward tables says.
 import big { Nat }
 import ./dice { Generator }
+import ./shown { Figure }
 
 // A position in `Script.prizes`.
 pub type PrizeId = Int
@@ -26,6 +27,10 @@ pub type Span = last(Int) | all
 // Players are told that any `within` attempts in a row have the prize.
 pub data Promise { prize: PrizeId, within: Int }
 
+// Players are shown this chance of the prize.
+pub data Listing { prize: PrizeId, figure: Figure, basis: Basis }
+pub type Basis = first_attempt | long_run
+
 pub data Script {
   prizes: List<Prize>,
   start: PrizeId,         // the table that every attempt rolls
@@ -33,6 +38,7 @@ pub data Script {
   counters: Size,         // one for each guarantee
   histories: Size,        // one for each table that avoids repeats
   promises: List<Promise>,
+  listings: List<Listing>,
 }
 
 // Everything that a roll of this table might pick, whatever the odds.

@@ -2,7 +2,10 @@
 import big { Nat }
 import graph
 import ./dice { Generator, Reduction }
-import ./script { Avoidance, Entry, Guarantee, Prize, PrizeId, Promise, Script, Span, Table }
+import ./script {
+  Avoidance, Basis, Entry, Guarantee, Listing, Prize, PrizeId, Promise, Script, Span, Table,
+}
+import ./shown
 
 pub data Mistake { line: Int, message: Text }
 
@@ -21,6 +24,7 @@ type Reader {
   counters: Size = 0,
   histories: Size = 0,
   promises: List<Promise> = [],
+  listings: List<Listing> = [],
 }
 
 pub fn parse(text: Str) -> Script {
@@ -44,6 +48,7 @@ fn Reader.read_statement(edit self, words: [Str]) {
     "after" => @read_guarantee(words)
     "avoid" => @read_avoidance(words)
     "promise" => @read_promise(words)
+    "shown" => @read_listing(words)
     else => @read_entry(words)
   }
 }
@@ -115,6 +120,19 @@ fn Reader.read_promise(edit self, words: [Str]) {
   @promises.push(promise)
 }
 
+fn Reader.read_listing(edit self, words: [Str]) {
+  basis: Basis = match words {
+    [_, _, _] => :long_run
+    [_, _, _, "at", "first"] => :first_attempt
+    else => fail @mistake("expected `shown NAME CHANCE`, or `shown NAME CHANCE at first`")
+  }
+
+  figure = shown.parse(words[2])
+    else fail @mistake("a chance is from 0% to 100%, or a fraction such as 1/200")
+  listing = Listing { prize: @prize_named(words[1]), figure, basis }
+  @listings.push(listing)
+}
+
 fn Reader.read_count(self, word: Str) -> Int {
   if word.to_int() is some(count) and count >= 1 { return count }
   fail @mistake("expected a whole number from 1 to {Int.max_value()}, and found {word}")
@@ -165,6 +183,7 @@ fn Reader.finish(self) -> Script {
     counters: @counters,
     histories: @histories,
     promises: @promises,
+    listings: @listings,
   }
 }
 

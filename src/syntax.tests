@@ -91,3 +91,11 @@ test "a promise may come before the tables" {
   expect script.start == 1 and script.promises == [Promise { prize: 0, within: 5 }]
   expect complaint("promise a in 5") == "1: expected `promise NAME within N`"
 }
+
+test "shown odds are for the long run, unless they say otherwise" {
+  script = parse("table t\n1 give a\nshown a 5%\nshown a 1/2 at first")
+  expect script.listings.map(listing => listing.basis) == [:long_run, :first_attempt]
+  expect complaint("shown a 5% at last")
+    == "1: expected `shown NAME CHANCE`, or `shown NAME CHANCE at first`"
+  expect complaint("shown a 0.5") == "1: a chance is from 0% to 100%, or a fraction such as 1/200"
+}

@@ -1,0 +1,50 @@
+// The odds that players are shown, and whether they're true.
+import big { Nat }
+import ./fraction { Fraction }
+
+// `slack` is how far off the figure may be from rounding alone.
+pub data Figure { text: Text, chance: Fraction, slack: Fraction }
+
+// Reads a chance such as 0.60% or 1/200. A percentage may have been rounded to its last digit,
+// but a fraction is taken at its word.
+pub fn parse(text: Str) -> Figure? {
+  figure = try if text.strip_suffix("%") is some(number) { percentage(number) } else { odds(text) }
+  if Fraction.of(1).is_below(figure.chance) { none } else { figure }
+}
+
+fn percentage(number: Str) -> Figure? {
+  (whole, after_point) = number.cut('.')
+  places = after_point else ""
+  units = try Nat.parse_decimal("{whole}{places}")
+  scale = Nat.from_u64(10).pow(places.size + 2)
+  Figure {
+    text: "{number}%",
+    chance: Fraction(units, scale),
+    slack: Fraction(Nat.from_u64(1), scale.add(scale)),
+  }
+}
+
+fn odds(text: Str) -> Figure? {
+  (above, below) = text.cut('/')
+  top = try Nat.parse_decimal(above)
+  bottom = try Nat.parse_decimal(try below)
+  if bottom.is_zero() { return none }
+  Figure { text, chance: Fraction(top, bottom), slack: Fraction.of(0) }
+}
+
+pub table Agreement | is_true: Bool {
+  exact             | true
+  rounded           | true
+  overstated        | false
+  understated       | false
+}
+
+pub fn Figure.compare(self, real: Fraction) -> Agreement {
+  // Rounding never excuses telling players that a prize is certain or impossible when it isn't.
+  claim if result.is_true and (@chance.is_one() or @chance.is_zero()) { real == @chance }
+
+  if real == @chance { return :exact }
+  may_round = not @chance.is_zero() and not @chance.is_one()
+  if may_round and not @slack.is_below(real.distance(@chance)) { return :rounded }
+  if real.is_below(@chance) { :overstated } else { :understated }
+}
