@@ -7,6 +7,7 @@ import system
 import ./attempt
 import ./audit
 import ./chain { Allowance, Refusal }
+import ./exact_report
 import ./percentiles { Horizon }
 import ./report
 import ./solver
@@ -17,6 +18,7 @@ data Options {
   file: cli.FileOrDash,            // the tables, or - for standard input
   max_states: Allowance = 10_000,  // refuse tables that have more states than this
   horizon: Horizon = 1_000_000,    // follow unlucky players for this many attempts
+  json: Bool,                      // print JSON, with exact fractions
 }
 
 Options is cli.Cli {
@@ -72,7 +74,13 @@ fn run(options: Options) -> Exit {
     }
   }
 
-  io.write_stdout(report.text(script, findings)) catch e {
+  output = if options.json {
+    exact_report.text(script, findings)
+  } else {
+    report.text(script, findings)
+  }
+
+  io.write_stdout(output) catch e {
     fail Failure { exit: :no_report, message: "the report is incomplete: {e}" }
   }
 

@@ -42,6 +42,32 @@ test "the report on a file, or on standard input" with scenarios {
   })
 }
 
+test "--json has exact fractions, and every kind of finding" with scenarios {
+  tables = "random 0..1 scaled\ntable t\n2 give a\n1 give b\npromise b within 9\nshown b 1/3"
+  expected = [
+    `{"states":1,"problems":3,"prizes":[`,
+    `{"name":"t","is_table":true,"first_attempt":"1","long_run":"1","long_run_without_bias":"1",`,
+    `"ever":"1","mean_attempts":"1","percentiles":[{"percent":50,"attempts":1},`,
+    `{"percent":90,"attempts":1},{"percent":99,"attempts":1}],"worst_attempts":1},`,
+    `{"name":"a","is_table":false,"first_attempt":"1","long_run":"1","long_run_without_bias":"2/3",`,
+    `"ever":"1","mean_attempts":"1","percentiles":[{"percent":50,"attempts":1},`,
+    `{"percent":90,"attempts":1},{"percent":99,"attempts":1}],"worst_attempts":1},`,
+    `{"name":"b","is_table":false,"first_attempt":"0","long_run":"0","long_run_without_bias":"1/3",`,
+    `"ever":"0","percentiles":[{"percent":50},{"percent":90},{"percent":99}]}],`,
+    `"unreachable":[{"name":"b","obstacle":"random_range"}],`,
+    `"promises":[{"name":"b","within":9,"is_guaranteed":false,`,
+    `"counterexample":{"before":[],"misses":[],"repeating":["a"]}}],`,
+    `"shown":[{"name":"b","basis":"long_run","shown":"1/3","real":"0","agreement":"overstated"}]}`,
+  ].join("")
+
+  with_tool(() => {
+    expect run_command("- --json", input: tables)
+      == CommandResult { exit_code: 1, stdout: "{expected}\n" }
+    expect run_command("chest.loot --json --horizon 30").stdout
+      .contains(`{"percent":90,"attempts":27},{"percent":99,"more_than":30}`)
+  })
+}
+
 test "a broken promise exits with 1" with scenarios {
   with_tool(() => {
     result = run_command("-", input: "{chest}\npromise sword within 1000")

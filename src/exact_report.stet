@@ -1,0 +1,103 @@
+// Writes an audit as JSON, for other tools. Nothing in it is rounded: each chance and mean is a
+// fraction in a string, such as "3/500".
+import json { Json }
+import ./audit { Audit, ListingCheck, PrizeOdds, PromiseCheck }
+import ./percentiles { Percentile, Rank }
+import ./reach { Obstacle }
+import ./script { Basis, PrizeId, Script }
+import ./shown { Agreement }
+
+data Document {
+  states: Int,
+  problems: Int,
+  prizes: List<Prize>,
+  unreachable: List<Unreachable>,
+  promises: List<Promise>,
+  shown: List<Listed>,
+}
+
+Document is Json
+
+data Prize {
+  name: Text,
+  is_table: Bool,
+  first_attempt: Text,
+  long_run: Text,
+  long_run_without_bias: Text?,
+  ever: Text,
+  mean_attempts: Text?,
+  percentiles: List<Waited>,
+  worst_attempts: Int?,
+}
+
+// It has neither count if that share of players never gets the prize.
+data Waited { percent: Int, attempts: Int? = none, more_than: Int? = none }
+
+data Unreachable { name: Text, obstacle: Obstacle }
+data Promise { name: Text, within: Int, is_guaranteed: Bool, counterexample: Rewards? }
+data Rewards { before: List<Text>, misses: List<Text>, repeating: List<Text> }
+data Listed { name: Text, basis: Basis, shown: Text, real: Text, agreement: Agreement }
+
+pub fn text(script: Script, audit: Audit) -> Text {
+  document = Document {
+    states: audit.states,
+    problems: audit.problems(),
+    prizes: List.filled_by(audit.prizes.size, id => prize(script, id, audit.prizes[id])),
+    unreachable: audit.unreachable.map(lost => {
+      Unreachable { name: script.prizes[lost.prize].name, obstacle: lost.obstacle }
+    }),
+    promises: audit.promises.map(check => promise(script, check)),
+    shown: audit.listings.map(check => listing(script, check)),
+  }
+
+  "{json.encode(document)}\n"
+}
+
+fn prize(script: Script, id: PrizeId, odds: PrizeOdds) -> Prize {
+  Prize {
+    name: script.prizes[id].name,
+    is_table: script.prizes[id].table is not none,
+    first_attempt: "{odds.first}",
+    long_run: "{odds.long_run}",
+    long_run_without_bias: odds.fair_long_run.map(fair => "{fair}"),
+    ever: "{odds.wait.ever}",
+    mean_attempts: odds.wait.mean.map(mean => "{mean}"),
+    percentiles: Rank.all.map(rank => waited(rank.percent, odds.percentiles[Int(rank)])),
+    worst_attempts: odds.worst_wait,
+  }
+}
+
+fn waited(percent: Int, wait: Percentile) -> Waited {
+  match wait {
+    :attempts(attempts) => Waited { percent, attempts }
+    :more_than(more_than) => Waited { percent, more_than }
+    :not_ever => Waited { percent }
+  }
+}
+
+fn promise(script: Script, check: PromiseCheck) -> Promise {
+  Promise {
+    name: script.prizes[check.promise.prize].name,
+    within: check.promise.within,
+    is_guaranteed: check.counterexample is none,
+    counterexample: check.counterexample.map(run => Rewards {
+      before: names(script, run.before),
+      misses: names(script, run.misses),
+      repeating: names(script, run.repeating),
+    }),
+  }
+}
+
+fn names(script: Script, rewards: [PrizeId]) -> List<Text> {
+  rewards.map(id => script.prizes[id].name)
+}
+
+fn listing(script: Script, check: ListingCheck) -> Listed {
+  Listed {
+    name: script.prizes[check.listing.prize].name,
+    basis: check.listing.basis,
+    shown: "{check.listing.figure.chance}",
+    real: "{check.real}",
+    agreement: check.agreement,
+  }
+}
