@@ -1,0 +1,180 @@
+#!/usr/bin/env python3
+"""Compares the built program, $PROGRAM, with a slow reference on random games.
+
+The reference is written from README.md. It tries every random number, merges no states, and finds
+the odds by other equations than the program's, with Python's fractions.
+"""
+import json
+import os
+import random
+import subprocess
+import sys
+from collections import Counter
+from fractions import Fraction
+
+TABLES = ["top", "mid", "low"]
+REWARDS = ["a", "b", "c", "d"]
+MAX_STATES = 24  # The reference is too slow for more. test/largest.sh has the large games.
+HORIZON = 40
+
+
+def random_table(rng, below):
+    names = below + REWARDS
+    entries = [(rng.choice([0, 1, 1, 2, 3, 7]), rng.choice(names)) for _ in range(rng.randint(1, 3))]
+    entries += [(rng.randint(1, 5), name) for name in below[:1] + [rng.choice(REWARDS)]]
+    rng.shuffle(entries)
+    choices = {name for weight, name in entries if weight}
+    guarantees = []
+    for _ in range(rng.choice([0, 0, 1, 1, 2])):
+        prize = rng.choice(names)
+        hits = rng.choice([[prize], [prize], rng.sample(sorted(choices), min(2, len(choices)))[:rng.randint(1, 2)]])
+        guarantees.append((rng.randint(1, 4), hits, prize))
+    avoid = rng.choice([0, 0, "all", rng.randrange(len(choices))])
+    return {"entries": entries, "guarantees": guarantees, "avoid": avoid, "choices": choices}
+
+
+def write(tables, dice):
+    def pick(name):
+        return f"{'roll' if name in tables else 'give'} {name}"
+
+    lines = [f"random 0..{dice[0] - 1} {dice[1]}"] if dice else []
+    for name, table in tables.items():
+        lines.append(f"table {name}")
+        lines += [f"{weight} {pick(prize)}" for weight, prize in table["entries"]]
+        lines += [f"after {n} misses of {' or '.join(hits)} {pick(prize)}" for n, hits, prize in table["guarantees"]]
+        if table["avoid"]:
+            lines.append("avoid all" if table["avoid"] == "all" else f"avoid last {table['avoid']}")
+    return "\n".join(lines)
+
+
+def roll(tables, dice, name, memory):
+    """Yields each (chance, names that came up, memory afterward)."""
+    if name not in tables:
+        yield Fraction(1), [name], memory
+        return
+    table = tables[name]
+    misses, avoided = memory[name]
+    picks = [prize for (n, _, prize), count in zip(table["guarantees"], misses) if count >= n][:1]
+    if not picks:
+        picks = slots = [prize for weight, prize in table["entries"] if prize not in avoided for _ in range(weight)]
+        if dice:
+            size, method = dice
+            picks = [slots[n % len(slots) if method == "modulo" else n * len(slots) // size] for n in range(size)]
+    for pick, count in Counter(picks).items():
+        if table["avoid"] == "all":
+            now_avoided = () if table["choices"] <= {*avoided, pick} else tuple(sorted({*avoided, pick}))
+        else:
+            now_avoided = (pick, *avoided)[:table["avoid"]]
+        for chance, names, after in roll(tables, dice, pick, memory):
+            now_misses = tuple(
+                0 if set(hits) & set(names) else min(had + 1, n)
+                for (n, hits, _), had in zip(table["guarantees"], misses))
+            yield chance * Fraction(count, len(picks)), [name] + names, {**after, name: (now_misses, now_avoided)}
+
+
+def explore(tables, dice):
+    memories = [{name: ((0,) * len(table["guarantees"]), ()) for name, table in tables.items()}]
+    states = []
+    for memory in memories:
+        states.append([])
+        for chance, names, after in roll(tables, dice, "top", memory):
+            if after not in memories:
+                memories.append(after)
+            states[-1].append((chance, names, memories.index(after)))
+        if len(memories) > MAX_STATES:
+            return None
+    return states
+
+
+def solve(rows):
+    """Each row maps unknowns to factors, and None to what they add up to. A free unknown is 0."""
+    pivots = {}
+    for row in rows:
+        for unknown, pivot in pivots.items():
+            row = subtract(row, row.get(unknown, 0), pivot)
+        unknown = next((key for key in row if key is not None and row[key]), None)
+        if unknown is not None:
+            row = {key: Fraction(value) / row[unknown] for key, value in row.items()}
+            pivots = {key: subtract(pivot, pivot.get(unknown, 0), row) for key, pivot in pivots.items()}
+            pivots[unknown] = row
+    return Counter({unknown: row.get(None, 0) for unknown, row in pivots.items()})
+
+
+def subtract(row, times, other):
+    return {key: row.get(key, 0) - times * other.get(key, 0) for key in {**row, **other}} if times else row
+
+
+def equation(letter, at, outcomes, constant):
+    """letter[at] is constant plus the mean of letter[next] over these outcomes."""
+    row = Counter({(letter, at): 1, None: constant})
+    for chance, _, after in outcomes:
+        row[letter, after] -= chance
+    return row
+
+
+def hit_chance(state, prize):
+    return sum((chance for chance, names, _ in state if prize in names), Fraction(0))
+
+
+def long_run(states, prize):
+    """The gain g, where g = Pg and g + h = r + Ph."""
+    rows = [equation("g", at, state, 0) for at, state in enumerate(states)]
+    rows += [{**equation("h", at, state, hit_chance(state, prize)), ("g", at): 1} for at, state in enumerate(states)]
+    return solve(rows)["g", 0]
+
+
+def expected_figures(states, prize):
+    misses = [[outcome for outcome in state if prize not in outcome[1]] for state in states]
+    hopeful = set()
+    for _ in states:
+        hopeful = {at for at, state in enumerate(states) if any(prize in n or to in hopeful for _, n, to in state)}
+    ever = solve([equation("x", at, misses[at], hit_chance(states[at], prize)) for at in hopeful])["x", 0]
+    figures = {"first_attempt": hit_chance(states[0], prize), "long_run": long_run(states, prize), "ever": ever}
+    if ever == 1:
+        figures["mean_attempts"] = solve([equation("x", at, misses[at], 1) for at in hopeful])["x", 0]
+    figures = {key: str(value) for key, value in figures.items()}
+
+    waiting = [[1] * len(states)]
+    for _ in range(HORIZON):
+        waiting.append([sum(chance * waiting[-1][to] for chance, _, to in state) for state in misses])
+    figures["percentiles"] = []
+    for percent in (50, 90, 99):
+        share = Fraction(percent, 100)
+        count = next((n for n, chances in enumerate(waiting) if 1 - chances[0] >= share), None)
+        found = {"attempts": count} if count else {"more_than": HORIZON} if ever > share else {}
+        figures["percentiles"].append({"percent": percent, **found})
+    if not any(waiting[-1]):
+        figures["worst_attempts"] = next(n for n, chances in enumerate(waiting) if not any(chances))
+    return figures
+
+
+def compare(rng):
+    """Returns False if the game that it drew is too large."""
+    names = TABLES[:rng.randint(1, 3)]
+    tables = {name: random_table(rng, names[at + 1:]) for at, name in enumerate(names)}
+    dice = rng.choice([None, (rng.choice([2, 5, 16, 100]), rng.choice(["modulo", "scaled"]))])
+    states, fair = explore(tables, dice), explore(tables, None)
+    if not fair:
+        return False
+    text = write(tables, dice)
+    run = subprocess.run(
+        [os.environ["PROGRAM"], "-", "--json", "--horizon", str(HORIZON)], input=text, capture_output=True, text=True)
+    report = json.loads(run.stdout)
+    unreachable = []
+    for prize in report["prizes"]:
+        name = prize["name"]
+        expected = {"name": name, "is_table": name in tables, **expected_figures(states, name)}
+        if dice:
+            expected["long_run_without_bias"] = str(long_run(fair, name))
+        if expected["ever"] == "0":
+            unreachable.append(name)
+        assert prize == expected, f"\n{text}\n     got {prize}\nexpected {expected}"
+    assert [lost["name"] for lost in report["unreachable"]] == unreachable, text
+    assert (report["states"], run.returncode) == (len(states), 1 if unreachable else 0), text
+    return True
+
+
+rng = random.Random(1)
+games_left = int(sys.argv[1]) if len(sys.argv) > 1 else 100
+while games_left:
+    games_left -= compare(rng)
