@@ -5,7 +5,7 @@ SPEC.md is a brief, so these were decided here, and the owner may want them othe
 
 - **What do the tables look like?** SPEC.md gives no format, so the command has a small one of its
   own. An attempt gives exactly one reward, and tables can't call each other in a circle.
-- **How large is the state allowance?** It's 10,000 states, and an option changes it.
+- **How large is the state allowance?** It's 20,000 states, and an option changes it.
 - **Whom does a guarantee cover?** Every player at every moment, and not only a new one.
 - **Which odds are players shown?** The long-run odds, with guarantees counted, unless the file says
   that they're the odds of a first attempt.

@@ -20,8 +20,8 @@ pub fn new_player(script: Script) -> Memory {
   Memory { misses: List.filled(script.counters, 0), avoided: List.filled(script.histories, []) }
 }
 
-// Every way that an attempt can go. Tables that share a table multiply the ways, so each one is
-// taken out of `room` as it's found.
+// Every way that an attempt can go. Tables that share a table multiply the ways, so each one's
+// rolls are taken out of `room` as it's found.
 pub fn paths(script: Script, memory: Memory, edit room: Int) -> Lottery<Path> {
   follow(script, memory, [script.start], edit room)
 }
@@ -35,8 +35,9 @@ fn follow(script: Script, memory: Memory, path: [PrizeId], edit room: Int) -> Lo
       .and_then(pick => follow(script, memory, path + [pick], edit room))
   }
 
-  if room <= 0 { fail TooManyPaths {} }
-  room -= 1
+  rolls = path.size - 1
+  if room < rolls { fail TooManyPaths {} }
+  room -= rolls
   lottery.certain(copy path)
 }
 

@@ -7,8 +7,9 @@ import ./script { PrizeId, Script }
 
 pub type Allowance = Int where 1 <= it <= 10_000_000
 
-// A state may have any number of outcomes, but all together they have to fit in memory too.
-pub const outcomes_per_allowed_state = 100
+// A state may have any number of outcomes, but all together they have to fit in memory too. An
+// outcome counts once for each table that it rolls.
+pub const rolls_per_allowed_state = 100
 
 pub data Outcome { path: Path, next: Int }
 
@@ -31,7 +32,7 @@ pub fn explore(script: Script, allowance: Allowance) -> Chain {
 
   var found = Found { memories: [attempt.new_player(script)], numbers: Map() }
   found.numbers[found.memories[0]] = 0
-  var states = List<Lottery<Outcome>>(), room = allowance * outcomes_per_allowed_state
+  var states = List<Lottery<Outcome>>(), room = allowance * rolls_per_allowed_state
   while states.size < found.memories.size {
     invariant states.size <= found.memories.size <= allowance and found.memories.size > 0
     invariant every _, number in found.numbers { 0 <= number < found.memories.size }

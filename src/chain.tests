@@ -100,14 +100,16 @@ fn ladder(tables: Int, entries: Size) -> Script {
 }
 
 test "too many outcomes are refused before they're all listed" {
-  expect explore(ladder(3, 10), 1).states[0].tickets.size == 100
-  expect explore(ladder(2, 101), 1) fails :too_many_outcomes
+  expect explore(ladder(3, 10), 3).states[0].tickets.size == 100
+  expect explore(ladder(3, 10), 2) fails :too_many_outcomes
+  expect explore(ladder(2, 50), 1).states[0].tickets.size == 50
+  expect explore(ladder(2, 51), 1) fails :too_many_outcomes
   expect explore(ladder(80, 2), 10) fails :too_many_outcomes
 }
 
 test "tables can nest 1,000 deep" {
-  expect explore(ladder(1000, 1), 1).states.size == 1
-  expect explore(ladder(1001, 1), 1) fails :nested_too_deeply
+  expect explore(ladder(1000, 1), 10).states.size == 1
+  expect explore(ladder(1001, 1), 20) fails :nested_too_deeply
 }
 
 test "every attempt of a long run has the model's odds" (sample: Sample, seed: u64) {

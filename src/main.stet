@@ -16,7 +16,7 @@ import ./syntax
 // Works out the exact odds of a game's reward tables.
 data Options {
   file: cli.FileOrDash,            // the tables, or - for standard input
-  max_states: Allowance = 10_000,  // refuse tables that have more states than this
+  max_states: Allowance = 20_000,  // refuse tables that have more states than this
   horizon: Horizon = 1_000_000,    // follow unlucky players for this many attempts
   json: Bool,                      // print JSON, with exact fractions
 }
@@ -44,12 +44,12 @@ fn read_tables(file: cli.FileOrDash) -> Text {
 }
 
 fn explain(refusal: Refusal, allowance: Allowance) -> Text {
-  outcomes = allowance * chain.outcomes_per_allowed_state
+  rolls = allowance * chain.rolls_per_allowed_state
   match refusal {
     :too_many_states =>
       "the tables have more than {allowance.with_noun("state", "states")}; --max-states allows more"
     :too_many_outcomes =>
-      "the states have more than {outcomes.with_commas()} outcomes; --max-states allows more"
+      "the outcomes have more than {rolls.with_commas()} rolls in all; --max-states allows more"
     :nested_too_deeply => "the tables nest more than {attempt.max_nesting.with_commas()} deep"
   }
 }

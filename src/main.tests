@@ -101,7 +101,7 @@ test "tables past the allowance exit with 3, and get no report" with scenarios {
     expect run_command("- --max-states 9", input: pity)
       == refusal(3, "the tables have more than 9 states; --max-states allows more")
     expect run_command("- --max-states 1", input: wide)
-      == refusal(3, "the states have more than 100 outcomes; --max-states allows more")
+      == refusal(3, "the outcomes have more than 100 rolls in all; --max-states allows more")
   })
 }
 
