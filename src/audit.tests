@@ -1,0 +1,40 @@
+import ./exact_report
+import ./report
+import ./solver
+import ./syntax
+
+const chest: [u8] = embed "../examples/chest.loot"
+
+fn chest_text() -> Str { chest.utf8() else panic("the example is text") }
+
+test "the example has the three problems that README.md shows" {
+  script = syntax.parse(chest_text())
+  found = run(script, 20_000, 1_000_000)
+  expect found.unreachable.map(lost => script.prizes[lost.prize].name) == ["dragon_egg"]
+  expect found.promises.map(check => check.counterexample is none) == [true, false]
+  expect found.listings.map(check => check.agreement.is_true) == [false, true]
+  expect found.problems() == 3
+}
+
+test "a damaged file is refused or reported on, and never panics" (swaps: List<(u8, u8)>, cut: u8) {
+  var words = chest_text()
+    .replace("after 49", "after 4")
+    .replace("after 9", "after 2")
+    .replace("\n", " \n ")
+    .split(' ')
+    .filter(word => not word.is_empty())
+  for (to, from) in swaps.first_items(3) {
+    words[Int(to) % words.size] = words[Int(from) % words.size]
+  }
+
+  words.truncate(words.size - Int(cut) % words.size)
+
+  script = syntax.parse(words.join(" ")) catch _ { return }
+  found = run(script, 200, 100) catch e {
+    expect e is not solver.Unsolved(_)
+    return
+  }
+
+  expect not report.text(script, found).is_empty()
+    and not exact_report.text(script, found).is_empty()
+}
