@@ -17,3 +17,20 @@ SPEC.md is a brief, so these were decided here, and the owner may want them othe
 4. No estimate is passed off as exact: a figure is either exact, or marked as rounded or as a bound.
 5. A reward is called unreachable exactly when no player can ever get it.
 6. An entry's odds are those of the random numbers that really land on it.
+
+## Other rules
+- A table's counters and history move only when that table is rolled.
+- A table counts as a prize when an attempt rolls it, and not when its rewards come from elsewhere.
+- Avoiding a pick leaves out every entry of the table that names it.
+- A file is refused if a table could be left with nothing to pick, or if a guarantee counts misses
+  of a name that no table gives or rolls.
+- A name in a `promise` or `shown` line that no table has is reported as an unreachable reward.
+- A table other than the first that nothing rolls is reported as unreachable.
+- A percentage that's exactly half of its last digit from the real odds passes, on either side.
+- If players can end up in different ruts, the long-run odds are the average over all players.
+- If some players never get a prize, the report gives their share in place of a mean.
+- With a `random` line, the same tables with perfect numbers have to fit the allowance too.
+- Tables that nest more than 1,000 deep are refused as too large, and a number has at most 5,000
+  digits.
+- Decimals have six significant digits, or all of a larger whole part. The text report leaves out
+  the first table, and cuts an example short after 12 streaks. The JSON has all of both.
