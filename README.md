@@ -139,6 +139,6 @@ The allowance limits states and not time, which grows with the length of the exa
 
 **Only tested:** reading the file, and that the states follow its rules; merging states that act
 alike (also checked on every run); that the equations are the right ones for the odds and the mean;
-the percentiles; the example of a broken promise; the reason why a prize is unreachable; and writing
-the reports, with their `~` marks. The states are compared with a plain model on generated games, and
-the figures with a separate slow implementation, test/reference.py.
+the percentiles; the example of a broken promise; the reason why a prize is unreachable; and putting
+all of these results into the reports, with their `~` marks. The states are compared with a plain
+model on generated games, and the figures with a separate slow implementation, test/reference.py.

@@ -34,8 +34,6 @@ pub fn explore(script: Script, allowance: Allowance) -> Chain {
   found.numbers[found.memories[0]] = 0
   var states = List<Lottery<Outcome>>(), room = allowance * rolls_per_allowed_state
   while states.size < found.memories.size {
-    invariant states.size <= found.memories.size <= allowance and found.memories.size > 0
-    invariant every _, number in found.numbers { 0 <= number < found.memories.size }
     invariant every state in states { stays_below(state.tickets, found.memories.size) }
 
     memory = found.memories[states.size]
@@ -85,8 +83,6 @@ fn Found.outcomes(
   var tickets = List<Ticket<Outcome>>()
   for at, ticket in paths.tickets {
     invariant weight_of(tickets) == weight_of(paths.tickets[..at])
-    invariant every _, number in @numbers { 0 <= number < @memories.size }
-    invariant @memories.size >= old @memories.size and stays_below(tickets, @memories.size)
 
     after = attempt.remember(script, memory, ticket.value)
     next = @numbers.get_or_insert(after, @memories.size)

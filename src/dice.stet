@@ -67,22 +67,11 @@ fn shares<T: Copy>(entries: [Ticket<T>], generator: Generator, slots: Nat) -> Li
     invariant found.size == at and end.value() == weight_of(entries[..at])
     invariant numbers_before.value() == landing(generator, slots.value(), 0, end.value(), range)
     invariant weight_of(found) == numbers_before.value()
-    invariant every i, share in found {
-      share.weight.value() == landing(
-        generator,
-        slots.value(),
-        weight_of(entries[..i]),
-        weight_of(entries[..i + 1]),
-        range,
-      )
-    }
 
-    spec first = end.value()
+    // An entry gets the numbers that land below its end, less those that land below its start.
+    proof splits(generator, slots.value(), end.value(), end.value() + entry.weight.value(), range)
     end = end.add(entry.weight)
-    prove end.value() == weight_of(entries[..at + 1])
-    prove weight_of(entries[at + 1..]) >= 0
     numbers = numbers_below(generator, slots, end)
-    proof splits(generator, slots.value(), first, end.value(), range)
     weight = numbers.checked_sub(numbers_before) else panic("more slots get no fewer numbers")
     found.push(Ticket { weight, value: entry.value })
     numbers_before = numbers

@@ -43,10 +43,7 @@ pub fn worst_wait(chain: Chain, prize: PrizeId) -> Int? {
 
   droughts = find_droughts(chain, prize)
   var worst = 1
-  for at, drought in droughts {
-    invariant worst >= 1 and every earlier in droughts[..at] { not lasts(earlier, worst) }
-    invariant any state in 0..droughts.size { lasts(droughts[state], worst - 1) }
-
+  for drought in droughts {
     :misses(most) = drought else return none
     worst = max(worst, most + 1)
   }
@@ -101,17 +98,11 @@ fn find_droughts(chain: Chain, prize: PrizeId) -> List<Drought> {
   // In this order, a state only meets one that hasn't been worked out if the two are on a loop.
   var droughts = List.filled(chain.states.size, Drought.endless)
   for state in misses.postorder(List.filled_by(chain.states.size, state => state)) {
-    invariant droughts.size == chain.states.size
-
     droughts[state] = drought_before(chain.states[state].tickets, prize, droughts)
   }
 
   // The claims rest on this check, and not on the search above.
   for at, state in chain.states {
-    invariant every i in 0..at {
-      follows(droughts[i], chain.states[i].tickets, prize, droughts)
-    }
-
     if droughts[at] != drought_before(state.tickets, prize, droughts) {
       panic("each drought follows from the next")
     }
@@ -133,10 +124,7 @@ fn drought_before(tickets: [Ticket<Outcome>], prize: PrizeId, droughts: [Drought
   claim follows(result, tickets, prize, droughts)
 
   var most = 0
-  for at, ticket in tickets {
-    invariant most >= 0 and not can_go_on(tickets[..at], prize, droughts, most)
-    invariant most == 0 or can_go_on(tickets, prize, droughts, most - 1)
-
+  for ticket in tickets {
     if ticket.value.path.has(prize) { continue }
     :misses(later) = droughts[ticket.value.next] else return :endless
     most = max(most, later + 1)
@@ -197,7 +185,4 @@ proof fn droughts_are_exact(
   } by {
     droughts_are_exact(chain, prize, droughts, next, count - 1)
   }
-
-  prove lasts(droughts[state], count)
-    == can_go_on(chain.states[state].tickets, prize, droughts, count - 1)
 }

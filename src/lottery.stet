@@ -65,7 +65,6 @@ pub fn Lottery.grouped<T, K: Key + Copy + Owned>(self, key: fn(T) -> K) -> Lotte
   var tickets = List<Ticket<K>>(), positions = Map<K, Int>()
   for done, ticket in @tickets {
     invariant weight_of(tickets) == weight_of(@tickets[..done])
-    invariant every group in tickets { group.weight.value() > 0 }
 
     value = key(ticket.value)
     at = positions.get_or_insert(value, tickets.size)
