@@ -31,7 +31,7 @@ test "a damaged file is refused or reported on, and never panics" (swaps: List<(
 
   script = syntax.parse(words.join(" ")) catch _ { return }
   found = run(script, 200, 100) catch e {
-    expect e is not solver.Unsolved(_)
+    if e is solver.Unsolved(_) { panic("tables that fit the allowance can be solved") }
     return
   }
 
