@@ -16,6 +16,7 @@ TABLES = ["top", "mid", "low"]
 REWARDS = ["a", "b", "c", "d"]
 MAX_STATES = 24  # The reference is too slow for more. test/largest.sh has the large games.
 HORIZON = 40
+VERDICTS = {"guaranteed", "broken", "exact", "rounded", "overstated", "understated", "exit 0", "exit 1"}
 
 
 def random_table(rng, below):
@@ -148,33 +149,111 @@ def expected_figures(states, prize):
     return figures
 
 
-def compare(rng):
-    """Returns False if the game that it drew is too large."""
+def random_promise(rng, figures):
+    """Returns (name, within). Most are at the worst wait or just beside it, if there is one."""
+    limited = [name for name in figures if figures[name].get("worst_attempts", 1) > 1]
+    name = rng.choice(limited * 3 + list(figures))
+    worst = figures[name].get("worst_attempts", rng.randint(1, 30))
+    return name, max(1, worst + rng.choice([-3, -1, -1, 0, 0, 1]))
+
+
+def random_listing(rng, figures):
+    """Returns (name, chance as it's written, basis), at the real chance or one step from it."""
+    name, basis = rng.choice(list(figures)), rng.choice(["first_attempt", "long_run"])
+    real = Fraction(figures[name][basis])
+    places = rng.choice([None, 0, 1, 3])
+    bottom = real.denominator * 2 if places is None else 100 * 10**places
+    top = min(max(round(real * bottom) + rng.choice([-1, 0, 0, 1]), 0), bottom)
+    return name, f"{top}/{bottom}" if places is None else f"{top / 10**places:.{places}f}%", basis
+
+
+def expected_listing(figures, name, written, basis):
+    real = Fraction(figures[name][basis])
+    if written.endswith("%"):
+        shown = Fraction(written[:-1]) / 100
+        half_digit = Fraction(1, 200 * 10 ** len(written[:-1].partition(".")[2]))
+    else:
+        shown, half_digit = Fraction(written), 0
+    if shown == real:
+        agreement = "exact"
+    elif 0 < shown < 1 and abs(shown - real) <= half_digit:
+        agreement = "rounded"
+    else:
+        agreement = "overstated" if shown > real else "understated"
+    return {"name": name, "basis": basis, "shown": str(shown), "real": str(real), "agreement": agreement}
+
+
+def breaks_promise(states, name, within, example):
+    """Whether a new player can get the example's rewards, and miss the prize in its last `within`."""
+    misses = (example["misses"] + example["repeating"] * within)[:within]
+    players = {0}
+    for reward in example["before"]:
+        players = {to for at in players for _, names, to in states[at] if names[-1] == reward}
+    for reward in misses:
+        players = {to for at in players for _, names, to in states[at] if names[-1] == reward and name not in names}
+    return len(misses) == within and bool(players)
+
+
+def run(text, *options):
+    command = [os.environ["PROGRAM"], "-", "--horizon", str(HORIZON), *options]
+    done = subprocess.run(command, input=text, capture_output=True, text=True)
+    return done.returncode, done.stdout
+
+
+def compare(rng, verdicts):
+    """Returns False if the game that it drew is too large. Adds the verdicts that came up to the set."""
     names = TABLES[:rng.randint(1, 3)]
     tables = {name: random_table(rng, names[at + 1:]) for at, name in enumerate(names)}
     dice = rng.choice([None, (rng.choice([2, 5, 16, 100]), rng.choice(["modulo", "scaled"]))])
     states, fair = explore(tables, dice), explore(tables, None)
     if not fair:
         return False
-    text = write(tables, dice)
-    run = subprocess.run(
-        [os.environ["PROGRAM"], "-", "--json", "--horizon", str(HORIZON)], input=text, capture_output=True, text=True)
-    report = json.loads(run.stdout)
-    unreachable = []
-    for prize in report["prizes"]:
-        name = prize["name"]
-        expected = {"name": name, "is_table": name in tables, **expected_figures(states, name)}
-        if dice:
-            expected["long_run_without_bias"] = str(long_run(fair, name))
-        if expected["ever"] == "0":
-            unreachable.append(name)
-        assert prize == expected, f"\n{text}\n     got {prize}\nexpected {expected}"
-    assert [lost["name"] for lost in report["unreachable"]] == unreachable, text
-    assert (report["states"], run.returncode) == (len(states), 1 if unreachable else 0), text
+    figures = {name: expected_figures(states, name) for name in names + REWARDS}
+    promises = [random_promise(rng, figures) for _ in range(rng.randint(0, 3))]
+    listings = [random_listing(rng, figures) for _ in range(rng.randint(0, 3))]
+    told = [f"promise {name} within {within}" for name, within in promises]
+    told += [f"shown {name} {written}{' at first' * (basis == 'first_attempt')}" for name, written, basis in listings]
+    above = rng.randint(0, len(told))
+    text = "\n".join([*told[:above], write(tables, dice), *told[above:]])
+
+    def check(got, expected):
+        assert got == expected, f"\n{text}\n     got {got}\nexpected {expected}"
+
+    code, output = run(text, "--json")
+    report = json.loads(output)
+    check(report["states"], len(states))
+
+    named = [word for word in dict.fromkeys(text.split()) if word in figures]
+    check([prize["name"] for prize in report["prizes"]], named)
+    for name, prize in zip(named, report["prizes"]):
+        bias = {"long_run_without_bias": str(long_run(fair, name))} if dice else {}
+        check(prize, {"name": name, "is_table": name in tables, **figures[name], **bias})
+
+    unreachable = [name for name in named if figures[name]["ever"] == "0"]
+    check([lost["name"] for lost in report["unreachable"]], unreachable)
+
+    kept = [figures[name].get("worst_attempts", within + 1) <= within for name, within in promises]
+    check([(promise["name"], promise["within"]) for promise in report["promises"]], promises)
+    check([promise["is_guaranteed"] for promise in report["promises"]], kept)
+    check(["counterexample" not in promise for promise in report["promises"]], kept)
+    for (name, within), promise in zip(promises, report["promises"]):
+        if "counterexample" in promise:
+            assert breaks_promise(states, name, within, promise["counterexample"]), f"\n{text}\n{promise}"
+
+    check(report["shown"], [expected_listing(figures, *listing) for listing in listings])
+    agreements = [listing["agreement"] for listing in report["shown"]]
+    problems = len(unreachable) + kept.count(False) + agreements.count("overstated") + agreements.count("understated")
+    check((report["problems"], code), (problems, 1 if problems else 0))
+
+    if len(fair) > 1:
+        check(run(text, "--max-states", str(len(fair) - 1)), (3, ""))
+    verdicts.update(agreements, ["guaranteed" if is_kept else "broken" for is_kept in kept], [f"exit {code}"])
     return True
 
 
 rng = random.Random(1)
 games_left = int(sys.argv[1]) if len(sys.argv) > 1 else 100
+verdicts = set()
 while games_left:
-    games_left -= compare(rng)
+    games_left -= compare(rng, verdicts)
+assert verdicts == VERDICTS, f"no game had {VERDICTS - verdicts}"
