@@ -11,6 +11,10 @@ import subprocess
 import sys
 from collections import Counter
 from fractions import Fraction
+from itertools import zip_longest
+
+sys.dont_write_bytecode = True  # The import would leave a cache in test/.
+import text_report
 
 TABLES = ["top", "mid", "low"]
 REWARDS = ["a", "b", "c", "d"]
@@ -244,6 +248,12 @@ def compare(rng, verdicts):
     agreements = [listing["agreement"] for listing in report["shown"]]
     problems = len(unreachable) + kept.count(False) + agreements.count("overstated") + agreements.count("understated")
     check((report["problems"], code), (problems, 1 if problems else 0))
+
+    text_code, output = run(text)
+    check(text_code, code)
+    rows = text_report.expected_rows(report, "top", [written for _, written, _ in listings])
+    for got, expected in zip_longest(text_report.rows(output), rows):
+        check(got, expected)
 
     if len(fair) > 1:
         check(run(text, "--max-states", str(len(fair) - 1)), (3, ""))
