@@ -7,42 +7,77 @@ pub type Fraction { pub readonly top: Nat, pub readonly bottom: Nat }
 
 pub Fraction is Equal
 
+// Whether the fraction is exactly `top / bottom`.
+pub spec fn Fraction.is_ratio(self, top: Int, bottom: Int) -> Bool {
+  bottom > 0 and @top.value() * bottom == top * @bottom.value()
+}
+
 pub fn Fraction.new(top: Nat, bottom: Nat) -> Fraction {
   require not bottom.is_zero()
-  claim result.top.value() * bottom.value() == top.value() * result.bottom.value()
+  claim result.is_ratio(top.value(), bottom.value())
 
   common = top.gcd(bottom)
   Fraction { top: exact_quotient(top, common), bottom: exact_quotient(bottom, common) }
 }
 
 pub fn Fraction.of(top: u64, bottom: u64 = 1) -> Fraction {
+  claim result.is_ratio(top, bottom)
+
   Fraction(Nat.from_u64(top), Nat.from_u64(bottom))
 }
 
-pub fn Fraction.is_zero(self) -> Bool { @top.is_zero() }
+pub fn Fraction.is_zero(self) -> Bool {
+  claim result == @is_ratio(0, 1)
 
-pub fn Fraction.is_one(self) -> Bool { @top == @bottom }
+  @top.is_zero()
+}
+
+pub fn Fraction.is_one(self) -> Bool {
+  claim result == @is_ratio(1, 1)
+
+  proof @top.equals_by_value(@bottom)
+  @top == @bottom
+}
 
 pub fn Fraction.is_below(self, other: Fraction) -> Bool {
+  claim result == (@top.value() * other.bottom.value() < other.top.value() * @bottom.value())
+
   @top.mul(other.bottom).compare(other.top.mul(@bottom)) < 0
 }
 
 pub fn Fraction.add(self, other: Fraction) -> Fraction {
+  claim result.is_ratio(
+    @top.value() * other.bottom.value() + other.top.value() * @bottom.value(),
+    @bottom.value() * other.bottom.value(),
+  )
+
   Fraction(@top.mul(other.bottom).add(other.top.mul(@bottom)), @bottom.mul(other.bottom))
 }
 
 pub fn Fraction.mul(self, other: Fraction) -> Fraction {
+  claim result.is_ratio(@top.value() * other.top.value(), @bottom.value() * other.bottom.value())
+
   Fraction(@top.mul(other.top), @bottom.mul(other.bottom))
 }
 
 // Returns none if `other` is zero.
 pub fn Fraction.div(self, other: Fraction) -> Fraction? {
+  claim (result is none) == other.is_ratio(0, 1)
+  claim if result is some(quotient) {
+    quotient.is_ratio(@top.value() * other.bottom.value(), @bottom.value() * other.top.value())
+  }
+
   if other.is_zero() { return none }
   Fraction(@top.mul(other.bottom), @bottom.mul(other.top))
 }
 
 // How far apart the two are, whichever is larger.
 pub fn Fraction.distance(self, other: Fraction) -> Fraction {
+  claim result.is_ratio(
+    (@top.value() * other.bottom.value() - other.top.value() * @bottom.value()).abs(),
+    @bottom.value() * other.bottom.value(),
+  )
+
   mine = @top.mul(other.bottom)
   theirs = other.top.mul(@bottom)
   gap = mine.checked_sub(theirs) else theirs.checked_sub(mine) else panic("one of them is larger")
@@ -51,6 +86,14 @@ pub fn Fraction.distance(self, other: Fraction) -> Fraction {
 
 pub Fraction is Shown {
   fn text(self) -> Text {
+    claim result
+      == if @bottom.value() == 1 {
+        decimal(@top.value())
+      } else {
+        decimal(@top.value()) + "/" + decimal(@bottom.value())
+      }
+
+    proof @bottom.equals_by_value(Nat.from_u64(1))
     if @bottom == Nat.from_u64(1) { "{@top}" } else { "{@top}/{@bottom}" }
   }
 }
