@@ -1,9 +1,11 @@
 // Exact fractions of any size, which are never negative.
 import big { Nat }
+import ./factors { euclid, euclid_scales, gcd }
 
-// It's kept in lowest terms, so `==` compares values.
 pub type Fraction { pub readonly top: Nat, pub readonly bottom: Nat }
   claim @bottom.value() > 0
+  // It's in lowest terms.
+  claim euclid(@top.value(), @bottom.value()) == 1
 
 pub Fraction is Equal
 
@@ -12,12 +14,32 @@ pub spec fn Fraction.is_ratio(self, top: Int, bottom: Int) -> Bool {
   bottom > 0 and @top.value() * bottom == top * @bottom.value()
 }
 
+// `==` compares values.
+pub proof fn Fraction.equals_by_value(self, other: Fraction) {
+  claim (self == other) == @is_ratio(other.top.value(), other.bottom.value())
+
+  euclid_scales(other.bottom.value(), @top.value(), @bottom.value())
+  euclid_scales(@bottom.value(), other.top.value(), other.bottom.value())
+  @top.equals_by_value(other.top)
+  @bottom.equals_by_value(other.bottom)
+}
+
+// Nothing more could be canceled.
+pub proof fn Fraction.has_no_common_factor(self, factor: Int) {
+  require factor > 1
+  claim @top.value() % factor != 0 or @bottom.value() % factor != 0
+
+  euclid_scales(factor, @top.value() / factor, @bottom.value() / factor)
+}
+
 pub fn Fraction.new(top: Nat, bottom: Nat) -> Fraction {
   require not bottom.is_zero()
   claim result.is_ratio(top.value(), bottom.value())
 
-  common = top.gcd(bottom)
-  Fraction { top: exact_quotient(top, common), bottom: exact_quotient(bottom, common) }
+  common = gcd(top, bottom)
+  (least_top, least_bottom) = (exact_quotient(top, common), exact_quotient(bottom, common))
+  proof euclid_scales(common.value(), least_top.value(), least_bottom.value())
+  Fraction { top: least_top, bottom: least_bottom }
 }
 
 pub fn Fraction.of(top: u64, bottom: u64 = 1) -> Fraction {
