@@ -31,8 +31,13 @@ fn follow(script: Script, memory: Memory, path: [PrizeId], edit room: Int) -> Lo
   max_depth max_nesting + 1
 
   if script.prizes[path[path.size - 1]].table is some(table) {
-    return picks(table, memory, script.generator)
-      .and_then(pick => follow(script, memory, path + [pick], edit room))
+    picked = picks(table, memory, script.generator)
+    var parts = List<Lottery<Path>>()
+    for pick in picked.tickets {
+      parts.push(follow(script, memory, path + [pick.value], edit room))
+    }
+
+    return picked.and_then(parts)
   }
 
   rolls = path.size - 1

@@ -123,6 +123,8 @@ pub Fraction is Shown {
 // Divides a number by one of its factors.
 pub fn exact_quotient(number: Nat, factor: Nat) -> Nat {
   claim result.value() * factor.value() == number.value()
+  claim factor.value() > 0 and number.value() % factor.value() == 0
+  claim factor.value() > 0 and number.value() / factor.value() == result.value()
 
   division = number.div_rem(factor) else panic("a factor isn't 0")
   if not division.remainder.is_zero() { panic("a factor leaves no remainder") }

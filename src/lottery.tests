@@ -10,7 +10,7 @@ test "a ticket that weighs nothing is left out" {
 }
 
 test "the chances of two draws in a row are multiplied" {
-  both = numbered([1, 2]).and_then(first => numbered(if first == 0 { [1, 3] } else { [1, 0, 5] }))
+  both = numbered([1, 2]).and_then([numbered([1, 3]), numbered([1, 0, 5])])
   expect both.chance(value => value == 0) == Fraction.of(1, 12).add(Fraction.of(2, 18))
   expect both.chance(value => value == 1) == Fraction.of(3, 12)
   expect both.chance(value => value == 2) == Fraction.of(10, 18)
