@@ -4,7 +4,7 @@
 // its weight. The game draws one number and reduces it to a slot. Unless the numbers divide evenly
 // among the slots, some slots get more of them than others, and some may get none.
 import big { Nat }
-import ./lottery { Lottery, Ticket, weight_of }
+import ./lottery { Chance, Lottery, Ticket, weight_for, weight_of }
 
 pub type Reduction = modulo | scaled
 
@@ -22,13 +22,34 @@ spec fn slot(generator: Generator, slots: Int, number: Int) -> Int {
 
 // How many of the first `numbers` numbers land on the slots from `first` to `end - 1`.
 spec fn landing(generator: Generator, slots: Int, first: Int, end: Int, numbers: Int) -> Int {
+  claim result >= 0
+
   if numbers <= 0 { return 0 }
   earlier = landing(generator, slots, first, end, numbers - 1)
   if first <= slot(generator, slots, numbers - 1) < end { earlier + 1 } else { earlier }
 }
 
-// With no generator, every slot is equally likely.
+// How many numbers land on the slots of an entry that has this value.
+spec fn numbers_for<T>(entries: [Ticket<T>], generator: Generator, slots: Int, value: T) -> Int {
+  claim result >= 0
+
+  last = entries.last() else return 0
+  earlier = entries[..entries.size - 1]
+  own = landing(generator, slots, weight_of(earlier), weight_of(entries), generator.range.value())
+  numbers_for(earlier, generator, slots, value) + if identical(last.value, value) { own } else { 0 }
+}
+
+// The chance that a roll picks this value. With no generator, every slot is equally likely.
+pub spec fn chance_of<T>(entries: [Ticket<T>], generator: Generator?, value: T) -> Chance {
+  slots = weight_of(entries)
+  if slots <= 0 { return Chance { top: 0 } }
+  limited = generator else return Chance { top: weight_for(entries, value), bottom: slots }
+  Chance { top: numbers_for(entries, limited, slots, value), bottom: limited.range.value() }
+}
+
 pub fn roll<T: Copy>(entries: [Ticket<T>], generator: Generator?) -> Lottery<T> {
+  claim every value: T { result.gives(value, chance_of(entries, generator, value)) }
+
   slots = total_weight(entries)
   limited = generator else return lottery.of(entries, slots)
   lottery.of(shares(entries, limited, slots), limited.range)
@@ -57,6 +78,10 @@ fn shares<T: Copy>(entries: [Ticket<T>], generator: Generator, slots: Nat) -> Li
     )
   }
 
+  claim every value: T {
+    weight_for(result, value) == numbers_for(entries, generator, slots.value(), value)
+  }
+
   // Every number lands somewhere, and only once.
   claim weight_of(result) == generator.range.value()
 
@@ -67,6 +92,9 @@ fn shares<T: Copy>(entries: [Ticket<T>], generator: Generator, slots: Nat) -> Li
     invariant found.size == at and end.value() == weight_of(entries[..at])
     invariant numbers_before.value() == landing(generator, slots.value(), 0, end.value(), range)
     invariant weight_of(found) == numbers_before.value()
+    invariant every value: T {
+      weight_for(found, value) == numbers_for(entries[..at], generator, slots.value(), value)
+    }
 
     // An entry gets the numbers that land below its end, less those that land below its start.
     proof splits(generator, slots.value(), end.value(), end.value() + entry.weight.value(), range)

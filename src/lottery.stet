@@ -16,7 +16,17 @@ pub spec fn weight_of<T>(tickets: [Ticket<T>]) -> Int {
 
 // The weight of all the tickets that have this value.
 pub spec fn weight_for<T>(tickets: [Ticket<T>], value: T) -> Int {
+  claim result >= 0
+
   tickets.sum(ticket => if identical(ticket.value, value) { ticket.weight.value() } else { 0 })
+}
+
+// A chance of `top / bottom`, for claims.
+pub spec data Chance { top: Int, bottom: Int = 1 } where top >= 0 and bottom > 0
+
+// Whether a draw has this value with exactly this chance.
+pub spec fn Lottery.gives(self, value: T, chance: Chance) -> Bool {
+  weight_for(@tickets, value) * chance.bottom == chance.top * @total.value()
 }
 
 pub fn certain<T>(take value: T) -> Lottery<T> {
