@@ -1,6 +1,6 @@
 // The rules of one attempt: how it can go, and what the game remembers afterward.
 import ./dice { Generator }
-import ./lottery { Lottery, Ticket }
+import ./lottery { Chance, Lottery, Ticket, weight_for }
 import ./script { Guarantee, PrizeId, Script, Span, Table }
 
 // All that the game keeps about a player between attempts.
@@ -20,24 +20,122 @@ pub fn new_player(script: Script) -> Memory {
   Memory { misses: List.filled(script.counters, 0), avoided: List.filled(script.histories, []) }
 }
 
+// The chance that an attempt which has come to `path[at]` goes on just as the path does.
+pub spec fn path_chance(script: Script, memory: Memory, path: [PrizeId], at: Int) -> Chance {
+  decreases path.size - at
+
+  id = path.get(at) else return Chance { top: 0 }
+  prize = script.prizes.get(id) else return Chance { top: 0 }
+  table = prize.table else return Chance { top: if at == path.size - 1 { 1 } else { 0 } }
+  pick = path.get(at + 1) else return Chance { top: 0 }
+  pick_chance(table, memory, script.generator, pick)
+    .times(path_chance(script, memory, path, at + 1))
+}
+
+// The first guarantee that's due decides. If none is, the entries that aren't avoided are rolled.
+spec fn pick_chance(table: Table, memory: Memory, generator: Generator?, pick: PrizeId) -> Chance {
+  due = table.guarantees.find_where(rule => {
+    memory.misses.get(rule.counter) is some(misses) and misses >= rule.misses
+  })
+
+  if due is some(at) {
+    return Chance { top: if table.guarantees[at].prize == pick { 1 } else { 0 } }
+  }
+
+  dice.chance_of(on_offer(table, memory), generator, pick)
+}
+
+spec fn on_offer(table: Table, memory: Memory) -> [Ticket<PrizeId>] {
+  avoided: [PrizeId] = if table.avoidance is some(rule) {
+    memory.avoided.get(rule.history) else []
+  } else {
+    []
+  }
+
+  table.entries
+    .filter(entry => not avoided.has(entry.prize))
+    .map(entry => Ticket { weight: entry.weight, value: entry.prize })
+}
+
+// The chance that an attempt goes this way.
+pub spec fn chance_of(script: Script, memory: Memory, path: [PrizeId]) -> Chance {
+  if path.first() == script.start {
+    path_chance(script, memory, path, 0)
+  } else {
+    Chance { top: 0 }
+  }
+}
+
 // Every way that an attempt can go. Tables that share a table multiply the ways, so each one's
 // rolls are taken out of `room` as it's found.
 pub fn paths(script: Script, memory: Memory, edit room: Int) -> Lottery<Path> {
+  claim if succeeds {
+    every path: Path { result.gives(path, chance_of(script, memory, path)) }
+  }
+
   follow(script, memory, [script.start], edit room)
+}
+
+// Whether these are the ways that an attempt can end, and their chances, once it has got this far.
+spec fn are_endings(ways: Lottery<Path>, script: Script, memory: Memory, path: [PrizeId]) -> Bool {
+  every whole: Path { has_ending(ways, script, memory, path, whole) }
+}
+
+spec fn has_ending(
+  ways: Lottery<Path>,
+  script: Script,
+  memory: Memory,
+  path: [PrizeId],
+  whole: Path,
+) -> Bool {
+  if path.is_prefix_of(whole) {
+    ways.gives(whole, path_chance(script, memory, whole, path.size - 1))
+  } else {
+    weight_for(ways.tickets, whole) == 0
+  }
 }
 
 // A path never has a table twice, so the memory needn't change until the attempt is over.
 fn follow(script: Script, memory: Memory, path: [PrizeId], edit room: Int) -> Lottery<Path> {
   max_depth max_nesting + 1
+  claim if succeeds { are_endings(result, script, memory, path) }
 
   if script.prizes[path[path.size - 1]].table is some(table) {
     picked = picks(table, memory, script.generator)
     var parts = List<Lottery<Path>>()
-    for pick in picked.tickets {
+    for at, pick in picked.tickets {
+      invariant parts.size == at
+      invariant every i, part in parts {
+        are_endings(part, script, memory, path + [picked.tickets[i].value])
+      }
+
       parts.push(follow(script, memory, path + [pick.value], edit room))
     }
 
-    return picked.and_then(parts)
+    ways = picked.and_then(parts)
+    prove every whole: Path { has_ending(ways, script, memory, path, whole) } by {
+      prove every i, part in parts {
+        has_ending(part, script, memory, path + [picked.tickets[i].value], whole)
+      }
+
+      next = whole.get(path.size) else 0
+      later = if path.is_prefix_of(whole) {
+        path_chance(script, memory, whole, path.size)
+      } else {
+        Chance { top: 0 }
+      }
+
+      picked.chances_multiply(
+        parts,
+        ways,
+        next,
+        pick_chance(table, memory, script.generator, next),
+        whole,
+        later,
+      )
+    }
+
+    return ways
   }
 
   rolls = path.size - 1
@@ -47,6 +145,10 @@ fn follow(script: Script, memory: Memory, path: [PrizeId], edit room: Int) -> Lo
 }
 
 fn picks(table: Table, memory: Memory, generator: Generator?) -> Lottery<PrizeId> {
+  claim every pick: PrizeId {
+    result.gives(pick, pick_chance(table, memory, generator, pick))
+  }
+
   due = table.guarantees.first_where(rule => memory.misses[rule.counter] >= rule.misses)
   if due is some(rule) { return lottery.certain(rule.prize) }
 

@@ -24,6 +24,10 @@ pub spec fn weight_for<T>(tickets: [Ticket<T>], value: T) -> Int {
 // A chance of `top / bottom`, for claims.
 pub spec data Chance { top: Int, bottom: Int = 1 } where top >= 0 and bottom > 0
 
+pub spec fn Chance.times(self, other: Chance) -> Chance {
+  Chance { top: @top * other.top, bottom: @bottom * other.bottom }
+}
+
 // Whether a draw has this value with exactly this chance.
 pub spec fn Lottery.gives(self, value: T, chance: Chance) -> Bool {
   weight_for(@tickets, value) * chance.bottom == chance.top * @total.value()
@@ -98,6 +102,37 @@ pub spec fn weight_through<T, U>(
   weight_through(tickets, parts, count - 1, scale, value) + weight_for(part.tickets, value) * (
     tickets[count - 1].weight.value() * (scale / part.total.value())
   )
+}
+
+// If only `first` can lead to a value, its chance after `and_then` is the product of the two
+// draws'.
+pub proof fn Lottery.chances_multiply<T, U>(
+  self,
+  parts: [Lottery<U>],
+  both: Lottery<U>,
+  first: T,
+  first_chance: Chance,
+  value: U,
+  later: Chance,
+) {
+  spec scale = both.total.value() / @total.value()
+
+  require parts.size == @tickets.size, both.total.value() == @total.value() * scale
+  require every part in parts { scale % part.total.value() == 0 }
+  require weight_for(both.tickets, value)
+    == weight_through(@tickets, parts, parts.size, scale, value)
+  require @gives(first, first_chance)
+  require every at, part in parts {
+    if identical(@tickets[at].value, first) {
+      part.gives(value, later)
+    } else {
+      weight_for(part.tickets, value) == 0
+    }
+  }
+
+  claim both.gives(value, first_chance.times(later))
+
+  only_one_leads_there(@tickets, parts, parts.size, scale, first, value, later)
 }
 
 fn scaled<T: Copy>(tickets: [Ticket<T>], factor: Nat) -> List<Ticket<T>> {
@@ -189,4 +224,33 @@ proof fn scaling_multiplies_weights<T>(tickets: [Ticket<T>], larger: [Ticket<T>]
   if tickets.size > 0 {
     scaling_multiplies_weights(tickets[1..], larger[1..], factor)
   }
+}
+
+proof fn only_one_leads_there<T, U>(
+  tickets: [Ticket<T>],
+  parts: [Lottery<U>],
+  count: Int,
+  scale: Int,
+  first: T,
+  value: U,
+  later: Chance,
+) {
+  require 0 <= count <= parts.size, parts.size == tickets.size
+  require every part in parts { scale % part.total.value() == 0 }
+  require every at, part in parts {
+    if identical(tickets[at].value, first) {
+      part.gives(value, later)
+    } else {
+      weight_for(part.tickets, value) == 0
+    }
+  }
+
+  claim weight_through(tickets, parts, count, scale, value) * later.bottom
+    == weight_for(tickets[..count], first) * later.top * scale
+  decreases count
+
+  if count == 0 { return }
+  only_one_leads_there(tickets, parts, count - 1, scale, first, value, later)
+  total = parts[count - 1].total.value()
+  prove scale / total * total == scale
 }
