@@ -21,7 +21,7 @@ pub fn new_player(script: Script) -> Memory {
 }
 
 // The chance that an attempt which has come to `path[at]` goes on just as the path does.
-pub spec fn path_chance(script: Script, memory: Memory, path: [PrizeId], at: Int) -> Chance {
+spec fn path_chance(script: Script, memory: Memory, path: [PrizeId], at: Int) -> Chance {
   decreases path.size - at
 
   id = path.get(at) else return Chance { top: 0 }

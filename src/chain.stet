@@ -2,7 +2,8 @@
 // outcomes of an attempt from each.
 import graph
 import ./attempt { Memory, Path }
-import ./lottery { Lottery, Ticket, weight_of }
+import ./lottery { Lottery, Ticket, weight_for, weight_of }
+import ./play { Play, Turn }
 import ./script { PrizeId, Script }
 
 pub type Allowance = Int where 1 <= it <= 10_000_000
@@ -15,26 +16,80 @@ pub data Outcome { path: Path, next: Int }
 
 pub fn Outcome.reward(self) -> PrizeId { @path[@path.size - 1] }
 
-// State 0 is a new player's, and the rest are in order of how soon a player can be in them.
-pub type Chain { pub readonly states: List<Lottery<Outcome>> }
-  claim @states.size > 0
+// The states are in order of how soon a player can be in them. For proofs, it also has the script
+// that they came from, and each state's memory and a play that leads to it.
+pub type Chain {
+  pub readonly states: List<Lottery<Outcome>>,
+  pub readonly script: ProofOnly<Script>,
+  pub readonly memories: ProofOnly<List<Memory>>,
+  pub readonly plays: ProofOnly<List<Play>>,
+}
+  claim @states.size > 0 and @memories.size == @states.size
+  // State 0 is a new player's.
+  claim @memories[0] == Play {}.memory(@script)
+  // Every state is one that a player can reach.
+  claim lead_to(@script, @plays, @memories)
   // No outcome leads to a state that was left out.
   claim every state in @states { stays_below(state.tickets, @states.size) }
+  // Each way that an attempt can go has the chance that the tables give it.
+  claim every at, state in @states { has_true_odds(state, @script, @memories[at]) }
+  // Each outcome leads to the state for what the game then remembers.
+  claim every at, state in @states { moves_on(state.tickets, @script, @memories[at], @memories) }
+
+spec fn lead_to(script: Script, plays: [Play], memories: [Memory]) -> Bool {
+  plays.size == memories.size and every at, play in plays {
+    play.is_possible(script) and play.memory(script) == memories[at]
+  }
+}
 
 spec fn stays_below(tickets: [Ticket<Outcome>], count: Int) -> Bool {
   every ticket in tickets { 0 <= ticket.value.next < count }
 }
 
+spec fn has_true_odds(state: Lottery<Outcome>, script: Script, memory: Memory) -> Bool {
+  every path: Path {
+    path_weight(state.tickets, path) * attempt.chance_of(script, memory, path).bottom
+      == attempt.chance_of(script, memory, path).top * state.total.value()
+  }
+}
+
+spec fn path_weight(tickets: [Ticket<Outcome>], path: Path) -> Int {
+  tickets.sum(ticket => if ticket.value.path == path { ticket.weight.value() } else { 0 })
+}
+
+spec fn moves_on(
+  tickets: [Ticket<Outcome>],
+  script: Script,
+  memory: Memory,
+  memories: [Memory],
+) -> Bool {
+  every ticket in tickets {
+    0 <= ticket.value.next < memories.size
+      and memories[ticket.value.next] == attempt.remember(script, memory, ticket.value.path)
+  }
+}
+
 pub type Refusal = too_many_states | too_many_outcomes | nested_too_deeply
 
 pub fn explore(script: Script, allowance: Allowance) -> Chain {
-  claim if succeeds { result.states.size <= allowance }
+  claim if succeeds { result.script == script and result.states.size <= allowance }
 
-  var found = Found { memories: [attempt.new_player(script)], numbers: Map() }
+  var found = Found {
+    memories: [attempt.new_player(script)],
+    numbers: Map(),
+    plays: proof_only([Play {}]),
+  }
+
   found.numbers[found.memories[0]] = 0
   var states = List<Lottery<Outcome>>(), room = allowance * rolls_per_allowed_state
   while states.size < found.memories.size {
+    invariant found.is_sound(script) and states.size <= found.memories.size <= allowance
+    invariant found.memories.size > 0 and found.memories[0] == Play {}.memory(script)
     invariant every state in states { stays_below(state.tickets, found.memories.size) }
+    invariant every at, state in states { has_true_odds(state, script, found.memories[at]) }
+    invariant every at, state in states {
+      moves_on(state.tickets, script, found.memories[at], found.memories)
+    }
 
     memory = found.memories[states.size]
     paths = attempt.paths(script, memory, edit room) catch e {
@@ -44,11 +99,16 @@ pub fn explore(script: Script, allowance: Allowance) -> Chain {
       }
     }
 
-    states.push(found.outcomes(script, memory, paths))
+    states.push(found.outcomes(script, states.size, paths))
     if found.memories.size > allowance { fail Refusal.too_many_states }
   }
 
-  Chain { states }
+  Chain {
+    states,
+    script: proof_only(script),
+    memories: proof_only(found.memories),
+    plays: found.plays,
+  }
 }
 
 // The rewards of a shortest sequence of attempts that takes a new player to this state.
@@ -67,28 +127,63 @@ pub fn Chain.rewards_before(self, goal: Int) -> List<PrizeId> {
 }
 
 // The memories that have been seen so far, each of which is a state.
-data Found { memories: List<Memory>, numbers: Map<Memory, Int> }
+data Found { memories: List<Memory>, numbers: Map<Memory, Int>, plays: ProofOnly<List<Play>> }
 
-// Finds the state that each path leads to, and adds those that are new.
-fn Found.outcomes(
-  edit self,
-  script: Script,
-  memory: Memory,
-  paths: Lottery<Path>,
-) -> Lottery<Outcome> {
-  proved require every _, number in @numbers { 0 <= number < @memories.size }
-  claim every _, number in @numbers { 0 <= number < @memories.size }
-  claim @memories.size >= old @memories.size and stays_below(result.tickets, @memories.size)
+spec fn Found.is_sound(self, script: Script) -> Bool {
+  lead_to(script, @plays, @memories) and every memory, number in @numbers {
+    0 <= number < @memories.size and @memories[number] == memory
+  }
+}
 
+// Finds the state that each path from a state leads to, and adds those that are new.
+fn Found.outcomes(edit self, script: Script, from: Size, paths: Lottery<Path>) -> Lottery<Outcome> {
+  proved require @is_sound(script) and from < @memories.size
+  proved require every path: Path {
+    paths.gives(path, attempt.chance_of(script, @memories[from], path))
+  }
+
+  claim @is_sound(script) and (old @memories).is_prefix_of(@memories)
+  claim has_true_odds(result, script, (old @memories)[from])
+  claim moves_on(result.tickets, script, (old @memories)[from], @memories)
+
+  memory = @memories[from]
+  spec play = @plays[from]
   var tickets = List<Ticket<Outcome>>()
   for at, ticket in paths.tickets {
     invariant weight_of(tickets) == weight_of(paths.tickets[..at])
+    invariant every each in tickets { each.weight.value() > 0 }
+    invariant @is_sound(script) and (old @memories).is_prefix_of(@memories)
+    invariant every path: Path {
+      path_weight(tickets, path) == weight_for(paths.tickets[..at], path)
+    }
 
+    invariant moves_on(tickets, script, memory, @memories)
+
+    prove weight_for(paths.tickets, ticket.value) > 0
+    prove attempt.chance_of(script, memory, ticket.value).top > 0
     after = attempt.remember(script, memory, ticket.value)
-    next = @numbers.get_or_insert(after, @memories.size)
-    if next == @memories.size { @memories.push(after) }
+    spec turn = Turn { path: ticket.value, after }
+    proof play.goes_on(script, turn)
+    next = @number(after, script, proof_only(play.then(turn)))
     tickets.push(Ticket { weight: ticket.weight, value: Outcome { path: ticket.value, next } })
   }
 
-  lottery.of(tickets, paths.total)
+  state = lottery.of(tickets, paths.total)
+  prove state.tickets == tickets
+  state
+}
+
+// The state that has this memory, which is added if it's new.
+fn Found.number(edit self, take memory: Memory, _script: Script, play: ProofOnly<Play>) -> Int {
+  proved require @is_sound(_script) and play.is_possible(_script) and play.memory(_script) == memory
+  claim @is_sound(_script) and (old @memories).is_prefix_of(@memories)
+  claim 0 <= result < @memories.size and @memories[result] == memory
+
+  number = @numbers.get_or_insert(memory, @memories.size)
+  if number == @memories.size {
+    @memories.push(memory)
+    @plays = proof_only(@plays + [play])
+  }
+
+  number
 }

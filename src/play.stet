@@ -1,0 +1,37 @@
+// What can happen to a player, by the tables' rules alone. The report's claims are written in these
+// terms, which know nothing of states.
+import ./attempt { Memory, Path }
+import ./script { PrizeId, Script }
+
+// One attempt, and what the game remembered after it.
+pub data Turn { path: Path, after: Memory }
+
+// All of one player's attempts so far, however many there are.
+pub spec data Play { turns: List<Turn> = [] }
+
+pub spec fn Play.then(self, turn: Turn) -> Play { Play { turns: @turns + [turn] } }
+
+pub spec fn Play.without_last(self) -> Play { Play { turns: @turns[..max(@turns.size - 1, 0)] } }
+
+pub spec fn Play.memory(self, script: Script) -> Memory {
+  if @turns.last() is some(last) { last.after } else { attempt.new_player(script) }
+}
+
+// Whether each attempt had a chance above 0 after those before it, and was rightly remembered.
+pub spec fn Play.is_possible(self, script: Script) -> Bool {
+  decreases @turns.size
+
+  last = @turns.last() else return true
+  @without_last().is_possible(script) and last.can_follow(script, @without_last().memory(script))
+}
+
+pub spec fn Turn.can_follow(self, script: Script, memory: Memory) -> Bool {
+  attempt.chance_of(script, memory, @path).top > 0
+    and @after == attempt.remember(script, memory, @path)
+}
+
+pub proof fn Play.goes_on(self, script: Script, turn: Turn) {
+  claim @then(turn).without_last() == self and @then(turn).memory(script) == turn.after
+  claim @then(turn).is_possible(script)
+    == (@is_possible(script) and turn.can_follow(script, @memory(script)))
+}
