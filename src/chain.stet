@@ -1,9 +1,11 @@
 // Turns tables and counters into states: every memory that a player can come to have, and the
 // outcomes of an attempt from each.
+part proofs/chain
+
 import graph
 import ./attempt { Memory, Path }
 import ./lottery { Lottery, Ticket, weight_for, weight_of }
-import ./play { Play, Turn }
+import ./play { Play, Turn, can_have, has_states }
 import ./script { PrizeId, Script }
 
 pub type Allowance = Int where 1 <= it <= 10_000_000
@@ -26,9 +28,9 @@ pub type Chain {
 }
   claim @states.size > 0 and @memories.size == @states.size
   // State 0 is a new player's.
-  claim @memories[0] == Play {}.memory(@script)
-  // Every state is one that a player can reach.
-  claim lead_to(@script, @plays, @memories)
+  claim @memories[0] == attempt.new_player(@script)
+  // Every state is one that a player can reach, and none is there twice.
+  claim lead_to(@script, @plays, @memories) and @memories.all_distinct(each => each)
   // No outcome leads to a state that was left out.
   claim every state in @states { stays_below(state.tickets, @states.size) }
   // Each way that an attempt can go has the chance that the tables give it.
@@ -37,9 +39,8 @@ pub type Chain {
   claim every at, state in @states { moves_on(state.tickets, @script, @memories[at], @memories) }
 
 spec fn lead_to(script: Script, plays: [Play], memories: [Memory]) -> Bool {
-  plays.size == memories.size and every at, play in plays {
-    play.is_possible(script) and play.memory(script) == memories[at]
-  }
+  plays.size == memories.size
+    and every at, play in plays { play.is_possible(script) and play.memory() == memories[at] }
 }
 
 spec fn stays_below(tickets: [Ticket<Outcome>], count: Int) -> Bool {
@@ -73,18 +74,18 @@ pub type Refusal = too_many_states | too_many_outcomes | nested_too_deeply
 
 pub fn explore(script: Script, allowance: Allowance) -> Chain {
   claim if succeeds { result.script == script and result.states.size <= allowance }
+  claim if has_states(script, allowance + 1) { fails }
+  claim if fails :too_many_states { has_states(script, allowance + 1) }
 
-  var found = Found {
-    memories: [attempt.new_player(script)],
-    numbers: Map(),
-    plays: proof_only([Play {}]),
-  }
+  first = attempt.new_player(script)
+  spec start = first
+  var found = Found { memories: [first], numbers: Map(), plays: proof_only([Play { start }]) }
 
   found.numbers[found.memories[0]] = 0
   var states = List<Lottery<Outcome>>(), room = allowance * rolls_per_allowed_state
   while states.size < found.memories.size {
     invariant found.is_sound(script) and states.size <= found.memories.size <= allowance
-    invariant found.memories.size > 0 and found.memories[0] == Play {}.memory(script)
+    invariant found.memories.size > 0 and found.memories[0] == start
     invariant every state in states { stays_below(state.tickets, found.memories.size) }
     invariant every at, state in states { has_true_odds(state, script, found.memories[at]) }
     invariant every at, state in states {
@@ -100,15 +101,21 @@ pub fn explore(script: Script, allowance: Allowance) -> Chain {
     }
 
     states.push(found.outcomes(script, states.size, paths))
-    if found.memories.size > allowance { fail Refusal.too_many_states }
+    if found.memories.size > allowance {
+      proof are_counted(script, found.plays, found.memories, allowance + 1)
+      fail Refusal.too_many_states
+    }
   }
 
-  Chain {
+  chain = Chain {
     states,
     script: proof_only(script),
     memories: proof_only(found.memories),
     plays: found.plays,
   }
+
+  proof chain.has_just_the_states()
+  chain
 }
 
 // The rewards of a shortest sequence of attempts that takes a new player to this state.
@@ -130,9 +137,11 @@ pub fn Chain.rewards_before(self, goal: Int) -> List<PrizeId> {
 data Found { memories: List<Memory>, numbers: Map<Memory, Int>, plays: ProofOnly<List<Play>> }
 
 spec fn Found.is_sound(self, script: Script) -> Bool {
-  lead_to(script, @plays, @memories) and every memory, number in @numbers {
-    0 <= number < @memories.size and @memories[number] == memory
-  }
+  lead_to(script, @plays, @memories)
+    and (every at, memory in @memories { @numbers.get(memory) == at })
+    and every memory, number in @numbers {
+      0 <= number < @memories.size and @memories[number] == memory
+    }
 }
 
 // Finds the state that each path from a state leads to, and adds those that are new.
@@ -175,7 +184,7 @@ fn Found.outcomes(edit self, script: Script, from: Size, paths: Lottery<Path>) -
 
 // The state that has this memory, which is added if it's new.
 fn Found.number(edit self, take memory: Memory, _script: Script, play: ProofOnly<Play>) -> Int {
-  proved require @is_sound(_script) and play.is_possible(_script) and play.memory(_script) == memory
+  proved require @is_sound(_script) and play.is_possible(_script) and play.memory() == memory
   claim @is_sound(_script) and (old @memories).is_prefix_of(@memories)
   claim 0 <= result < @memories.size and @memories[result] == memory
 

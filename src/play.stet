@@ -7,22 +7,24 @@ import ./script { PrizeId, Script }
 pub data Turn { path: Path, after: Memory }
 
 // All of one player's attempts so far, however many there are.
-pub spec data Play { turns: List<Turn> = [] }
+pub spec data Play { start: Memory, turns: List<Turn> = [] }
 
-pub spec fn Play.then(self, turn: Turn) -> Play { Play { turns: @turns + [turn] } }
+pub spec fn Play.then(self, turn: Turn) -> Play { Play { ..self, turns: @turns + [turn] } }
 
-pub spec fn Play.without_last(self) -> Play { Play { turns: @turns[..max(@turns.size - 1, 0)] } }
+pub spec fn Play.without_last(self) -> Play {
+  Play { ..self, turns: @turns[..max(@turns.size - 1, 0)] }
+}
 
-pub spec fn Play.memory(self, script: Script) -> Memory {
-  if @turns.last() is some(last) { last.after } else { attempt.new_player(script) }
+pub spec fn Play.memory(self) -> Memory {
+  if @turns.last() is some(last) { last.after } else { @start }
 }
 
 // Whether each attempt had a chance above 0 after those before it, and was rightly remembered.
 pub spec fn Play.is_possible(self, script: Script) -> Bool {
   decreases @turns.size
 
-  last = @turns.last() else return true
-  @without_last().is_possible(script) and last.can_follow(script, @without_last().memory(script))
+  last = @turns.last() else return @start == attempt.new_player(script)
+  @without_last().is_possible(script) and last.can_follow(script, @without_last().memory())
 }
 
 pub spec fn Turn.can_follow(self, script: Script, memory: Memory) -> Bool {
@@ -30,8 +32,21 @@ pub spec fn Turn.can_follow(self, script: Script, memory: Memory) -> Bool {
     and @after == attempt.remember(script, memory, @path)
 }
 
+// Whether players can come to have at least this many different memories.
+pub spec fn has_states(script: Script, count: Int) -> Bool {
+  any memories: List<Memory> {
+    memories.size >= count
+      and memories.all_distinct(each => each)
+      and every memory in memories { can_have(script, memory) }
+  }
+}
+
+pub spec fn can_have(script: Script, memory: Memory) -> Bool {
+  any play: Play { play.is_possible(script) and play.memory() == memory }
+}
+
 pub proof fn Play.goes_on(self, script: Script, turn: Turn) {
-  claim @then(turn).without_last() == self and @then(turn).memory(script) == turn.after
+  claim @then(turn).without_last() == self and @then(turn).memory() == turn.after
   claim @then(turn).is_possible(script)
-    == (@is_possible(script) and turn.can_follow(script, @memory(script)))
+    == (@is_possible(script) and turn.can_follow(script, @memory()))
 }
