@@ -1,10 +1,11 @@
 // Works out everything that a report says about a script.
 import ./chain { Allowance, Chain, Refusal }
-import ./drought { DryRun, can_anyone_miss }
+import ./drought { DryRun }
 import ./fraction { Fraction }
 import ./merging
 import ./odds { Wait }
 import ./percentiles { Horizon, Percentile }
+import ./play { can_go_without }
 import ./reach { Obstacle }
 import ./script { Listing, PrizeId, Promise, Script }
 import ./shown { Agreement }
@@ -86,7 +87,7 @@ fn odds_of(states: Chain, fair_states: Chain?, prize: PrizeId, horizon: Horizon)
 fn check_promise(states: Chain, promise: Promise) -> PromiseCheck {
   claim result.promise == promise
   claim (result.counterexample is none)
-    == not can_anyone_miss(states, promise.prize, promise.within)
+    == not can_go_without(states.script, promise.prize, promise.within)
 
   PromiseCheck { promise, counterexample: drought.dry_run(states, promise.prize, promise.within) }
 }

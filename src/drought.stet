@@ -1,12 +1,15 @@
 // The worst that luck can do: how many attempts in a row can miss a prize. Only what's possible
 // matters here, and not how likely it is.
+part proofs/drought
+
 import graph
 import ./chain { Chain, Outcome }
 import ./lottery { Ticket }
+import ./play { Play, Turn, can_go_without }
 import ./script { PrizeId }
 
 // Whether some sequence of `count` attempts from this state has the prize in none of them.
-pub spec fn can_miss(chain: Chain, prize: PrizeId, state: Int, count: Int) -> Bool {
+spec fn can_miss(chain: Chain, prize: PrizeId, state: Int, count: Int) -> Bool {
   decreases count
 
   if count <= 0 { return true }
@@ -15,7 +18,7 @@ pub spec fn can_miss(chain: Chain, prize: PrizeId, state: Int, count: Int) -> Bo
   }
 }
 
-pub spec fn can_anyone_miss(chain: Chain, prize: PrizeId, count: Int) -> Bool {
+spec fn can_anyone_miss(chain: Chain, prize: PrizeId, count: Int) -> Bool {
   any state in 0..chain.states.size { can_miss(chain, prize, state, count) }
 }
 
@@ -38,9 +41,10 @@ fn Drought.lasts(self, count: Int) -> Bool {
 // The most attempts that any player can need to get the prize, or none if there's no limit.
 pub fn worst_wait(chain: Chain, prize: PrizeId) -> Int? {
   claim every limit: Int {
-    (result is some(worst) and worst <= limit) == not can_anyone_miss(chain, prize, limit)
+    (result is some(worst) and worst <= limit) == not can_go_without(chain.script, prize, limit)
   }
 
+  proof states_miss_as_players_do(chain, prize)
   droughts = find_droughts(chain, prize)
   var worst = 1
   for drought in droughts {
@@ -57,8 +61,9 @@ pub data DryRun { before: List<PrizeId>, misses: List<PrizeId>, repeating: List<
 
 // Finds a way to miss the prize `count` times in a row, which starts as early as it can.
 pub fn dry_run(chain: Chain, prize: PrizeId, count: Int) -> DryRun? {
-  claim (result is not none) == can_anyone_miss(chain, prize, count)
+  claim (result is not none) == can_go_without(chain.script, prize, count)
 
+  proof states_miss_as_players_do(chain, prize)
   droughts = find_droughts(chain, prize)
   var state = try droughts.find_where(drought => drought.lasts(count))
   before = chain.rewards_before(state)

@@ -32,6 +32,34 @@ pub spec fn Turn.can_follow(self, script: Script, memory: Memory) -> Bool {
     and @after == attempt.remember(script, memory, @path)
 }
 
+// Whether any player can ever get the prize.
+pub spec fn can_get(script: Script, prize: PrizeId) -> Bool {
+  any play: Play { play.is_possible(script) and play.ends_with_hit(prize) }
+}
+
+pub spec fn Play.ends_with_hit(self, prize: PrizeId) -> Bool {
+  @turns.last() is some(last) and last.path.has(prize)
+}
+
+// Whether any player, at any time, can miss the prize `count` times in a row.
+pub spec fn can_go_without(script: Script, prize: PrizeId, count: Int) -> Bool {
+  any play: Play {
+    play.is_possible(script) and play.last_misses(prize) >= count
+  }
+}
+
+// The number of attempts since the last that had the prize.
+pub spec fn Play.last_misses(self, prize: PrizeId) -> Int {
+  claim result >= 0
+  decreases @turns.size
+
+  if @turns.is_empty() or @ends_with_hit(prize) {
+    0
+  } else {
+    @without_last().last_misses(prize) + 1
+  }
+}
+
 // Whether players can come to have at least this many different memories.
 pub spec fn has_states(script: Script, count: Int) -> Bool {
   any memories: List<Memory> {

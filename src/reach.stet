@@ -1,5 +1,6 @@
 // Finds the prizes that nobody can get, and why.
 import ./chain { Chain }
+import ./play { Play, Turn, can_get }
 import ./script { PrizeId, Script }
 
 pub table Obstacle | reason: Str {
@@ -10,12 +11,14 @@ pub table Obstacle | reason: Str {
   guarantees       | "with these guarantees, its turn never comes"
 }
 
-// Every state is one that some player can be in, and every outcome has a chance above 0.
 pub fn is_reachable(chain: Chain, prize: PrizeId) -> Bool {
   claim result == any state in chain.states {
     any ticket in state.tickets { ticket.weight.value() > 0 and ticket.value.path.has(prize) }
   }
 
+  claim result == can_get(chain.script, prize)
+
+  proof outcomes_are_what_players_get(chain, prize)
   chain.states.any(state => state.tickets.any(ticket => ticket.value.path.has(prize)))
 }
 
@@ -40,4 +43,33 @@ pub fn obstacle(script: Script, chain: Chain, fair: Chain?, prize: PrizeId) -> O
   }
 
   found
+}
+
+proof fn outcomes_are_what_players_get(chain: Chain, prize: PrizeId) {
+  spec is_listed = any state in chain.states {
+    any ticket in state.tickets { ticket.value.path.has(prize) }
+  }
+
+  claim if is_listed { can_get(chain.script, prize) } by {
+    if chain.states.find_where(state => state.tickets.any(ticket => ticket.value.path.has(prize)))
+          is some(at)
+        and chain.states[at].tickets.first_where(ticket => ticket.value.path.has(prize))
+          is some(hit) {
+      chain.outcome_is_possible(at, hit)
+      turn = Turn { path: hit.value.path, after: chain.memories[hit.value.next] }
+      chain.plays[at].goes_on(chain.script, turn)
+      prove chain.plays[at].then(turn).is_possible(chain.script)
+        and chain.plays[at].then(turn).ends_with_hit(prize)
+    }
+  }
+
+  claim every play: Play {
+    if play.is_possible(chain.script) and play.ends_with_hit(prize) { is_listed }
+  } by {
+    chain.has_state_for(play.without_last())
+    if chain.memories.find(play.without_last().memory()) is some(at)
+        and play.turns.last() is some(last) {
+      chain.has_outcome_for(at, last)
+    }
+  }
 }

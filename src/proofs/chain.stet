@@ -64,3 +64,16 @@ pub proof fn Chain.has_outcome_for(self, state: Int, turn: Turn) {
   prove has_true_odds(@states[state], @script, @memories[state])
   prove path_weight(@states[state].tickets, turn.path) > 0
 }
+
+// Nothing that can't happen is added.
+pub proof fn Chain.outcome_is_possible(self, state: Int, ticket: Ticket<Outcome>) {
+  require 0 <= state < @states.size, @states[state].tickets.has(ticket)
+  claim 0 <= ticket.value.next < @states.size
+    and Turn { path: ticket.value.path, after: @memories[ticket.value.next] }.can_follow(
+      @script,
+      @memories[state],
+    )
+
+  prove has_true_odds(@states[state], @script, @memories[state])
+  prove path_weight(@states[state].tickets, ticket.value.path) > 0
+}
