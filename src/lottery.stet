@@ -207,6 +207,42 @@ pub fn Lottery.chance(self, test: fn(T) -> Bool) -> Fraction {
   Fraction(@weight_where(test), @total)
 }
 
+// Whether every chance in these lotteries is a whole number of parts in `scale`.
+pub spec fn divides_evenly<T>(scale: Int, lotteries: [Lottery<T>]) -> Bool {
+  scale > 0 and every each in lotteries { scale % each.total.value() == 0 }
+}
+
+pub spec fn product_of_totals<T>(lotteries: [Lottery<T>]) -> Int {
+  claim result > 0
+
+  last = lotteries.last() else return 1
+  product_of_totals(lotteries[..lotteries.size - 1]) * last.total.value()
+}
+
+pub proof fn product_divides_evenly<T>(lotteries: [Lottery<T>]) {
+  claim divides_evenly(product_of_totals(lotteries), lotteries)
+  decreases lotteries.size
+
+  if lotteries.last() is some(last) {
+    earlier = lotteries[..lotteries.size - 1]
+    product_divides_evenly(earlier)
+    multiple_divides_evenly(product_of_totals(earlier), last.total.value(), earlier)
+    division_is_unique(
+      product_of_totals(lotteries),
+      last.total.value(),
+      product_of_totals(earlier),
+      0,
+    )
+  }
+}
+
+proof fn multiple_divides_evenly<T>(scale: Int, factor: Int, lotteries: [Lottery<T>]) {
+  require divides_evenly(scale, lotteries), factor > 0
+  claim every each in lotteries { scale * factor % each.total.value() == 0 } by {
+    division_is_unique(scale * factor, each.total.value(), scale / each.total.value() * factor, 0)
+  }
+}
+
 proof fn scaling_multiplies_weights<T>(tickets: [Ticket<T>], larger: [Ticket<T>], factor: Int) {
   require larger.size == tickets.size
   require every at, ticket in larger {

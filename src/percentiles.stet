@@ -4,9 +4,12 @@
 // The exact chance of n misses has about n digits, so it's followed between a lower and an upper
 // bound instead. The count of attempts is still exact, since it's only accepted if both bounds give
 // the same one. If they don't, it's worked out again with no rounding.
-import big { Nat }
+part proofs/percentiles
+
+import big { Nat, power }
 import ./fraction { Fraction, exact_quotient, least_common_multiple }
-import ./track { Track }
+import ./lottery { Lottery, Ticket, divides_evenly, product_of_totals }
+import ./track { Move, Track }
 
 pub table Rank | percent: Int | one_in: u64 {
   median       | 50           | 2
@@ -19,30 +22,74 @@ pub type Horizon = Int where it >= 1
 
 pub type Percentile = attempts(Int) | more_than(Horizon) | not_ever
 
+spec fn waits_past(track: Track, rank: Rank, count: Int) -> Bool {
+  every attempts in 0..=count { track.leaves_waiting(rank.one_in, attempts) }
+}
+
+// A count is the first that's enough, and a bound is one that isn't.
+pub spec fn Percentile.is_true_of(self, track: Track, rank: Rank) -> Bool {
+  match self {
+    :attempts(count) =>
+      waits_past(track, rank, count - 1) and not track.leaves_waiting(rank.one_in, count)
+    :more_than(count) => waits_past(track, rank, count)
+    :not_ever => true  // This rests on the equations for `ever`, which are only tested.
+  }
+}
+
 // Returns one for each of `Rank.all`. `ever` is the chance that the prize comes at all.
 pub fn find(track: Track, ever: Fraction, horizon: Horizon) -> List<Percentile> {
+  claim result.size == Rank.all.size
+    and every at, rank in Rank.all { result[at].is_true_of(track, rank) }
+
   hopeless = ever.distance(Fraction.of(1))
-  var waiting = Waiting(track)
-  Rank.all.map(rank => {
-    share = Fraction.of(1, rank.one_in)
-    if share.is_below(hopeless) { return :not_ever }
-    if share == hopeless {
-      // Everyone else must have had it. That's either before any state comes round again, or never.
-      return if count_exactly(track, rank, track.states.size) is some(n) {
-        :attempts(n)
-      } else {
-        :not_ever
-      }
-    }
+  var waiting = Waiting(track), found = List<Percentile>()
+  for at, rank in Rank.all {
+    invariant waiting.follows(track) and found.size == at
+    invariant every i, each in found { each.is_true_of(track, Rank.all[i]) }
 
-    while waiting.is_surely_above(rank) {
-      if waiting.attempts == horizon { return :more_than(horizon) }
-      waiting.add_attempt()
-    }
+    // Each rank carries on from the one before, which can't have waited longer.
+    invariant every later in Rank.all[at..] { waits_past(track, later, waiting.attempts - 1) }
 
-    if waiting.is_surely_within(rank) { return :attempts(waiting.attempts) }
-    if count_exactly(track, rank, horizon) is some(n) { :attempts(n) } else { :more_than(horizon) }
-  })
+    found.push(waiting.wait_for(track, rank, hopeless, horizon))
+    proof rarer_players_wait_longer(track, rank, waiting.attempts - 1)
+  }
+
+  found
+}
+
+fn Waiting.wait_for(
+  edit self,
+  track: Track,
+  rank: Rank,
+  hopeless: Fraction,
+  horizon: Horizon,
+) -> Percentile {
+  proved require @follows(track) and waits_past(track, rank, @attempts - 1)
+  claim @follows(track) and waits_past(track, rank, @attempts - 1)
+  claim result.is_true_of(track, rank)
+
+  share = Fraction.of(1, rank.one_in)
+  if share.is_below(hopeless) { return :not_ever }
+  if share == hopeless {
+    // Everyone else must have had it. That's either before any state comes round again, or never.
+    return if count_exactly(track, rank, track.states.size) is some(n) {
+      :attempts(n)
+    } else {
+      :not_ever
+    }
+  }
+
+  while @is_surely_above(rank) {
+    invariant @follows(track) and waits_past(track, rank, @attempts - 1)
+
+    proof @is_sure(track, rank)
+    if @attempts == horizon { return :more_than(horizon) }
+    @add_attempt(proof_only(track))
+  }
+
+  proof @is_sure(track, rank)
+  if @is_surely_within(rank) { return :attempts(@attempts) }
+  if count_exactly(track, rank, horizon) is some(n) { :attempts(n) } else { :more_than(horizon) }
 }
 
 const precision = 60
@@ -51,13 +98,38 @@ const certainty = 1 << precision
 // A chance is at least `low / certainty`, and at most `high / certainty`.
 data Bounds { low: Int, high: Int }
 
+spec fn Bounds.hold(self, top: Int, bottom: Int) -> Bool {
+  0 <= @low and @low * bottom <= top * certainty <= @high * bottom
+}
+
 fn bounds(weight: Nat, total: Nat) -> Bounds {
+  claim result.hold(weight.value(), total.value())
+
+  proof big.power_of_two_is_shift(precision)
   division = weight.shl(precision).div_rem(total) else panic("a lottery has a total")
   low = Int(division.quotient.to_u64() else panic("a chance is at most one"))
   Bounds { low, high: if division.remainder.is_zero() { low } else { low + 1 } }
 }
 
 data Miss { chance: Bounds, next: Int }
+
+spec fn stand_for(misses: [Miss], tickets: [Ticket<Move>], total: Int) -> Bool {
+  misses.size == tickets.size and every at, miss in misses {
+    miss.next == tickets[at].value.next and miss.chance.hold(tickets[at].weight.value(), total)
+  }
+}
+
+spec fn are_misses_of(misses: [Miss], state: Lottery<Move>) -> Bool {
+  stand_for(misses, state.tickets.filter(ticket => not ticket.value.is_hit), state.total.value())
+}
+
+fn misses_of(state: Lottery<Move>) -> List<Miss> {
+  claim are_misses_of(result, state)
+
+  state.tickets
+    .filter(ticket => not ticket.value.is_hit)
+    .map(ticket => Miss { chance: bounds(ticket.weight, state.total), next: ticket.value.next })
+}
 
 // For each state, `chances` has the chance that the next `attempts` attempts are all misses.
 type Waiting {
@@ -67,34 +139,61 @@ type Waiting {
   spare: List<Bounds>,
 }
 
-fn Waiting.new(track: Track) -> Waiting {
-  misses = track.states.map(state => {
-    state.tickets
-      .filter(ticket => not ticket.value.is_hit)
-      .map(ticket => Miss { chance: bounds(ticket.weight, state.total), next: ticket.value.next })
-  })
-
-  chances = List.filled(misses.size, Bounds { low: certainty, high: certainty })
-  Waiting { misses, chances, spare: chances }
+spec fn Waiting.follows(self, track: Track) -> Bool {
+  @attempts >= 0
+    and @misses.size == track.states.size
+    and @spare.size == track.states.size
+    and hold_after(@chances, track, @attempts)
+    and every at, state in track.states { are_misses_of(@misses[at], state) }
 }
 
-fn Waiting.add_attempt(edit self) {
-  for state, misses in @misses {
-    var low: i128 = 0, high: i128 = 0
-    for miss in misses {
-      later = @chances[miss.next]
-      low += i128(miss.chance.low) * i128(later.low)
-      high += i128(miss.chance.high) * i128(later.high)
-    }
+spec fn hold_after(chances: [Bounds], track: Track, count: Int) -> Bool {
+  chances.size == track.states.size
+    and every at, chance in chances { chance.hold_from(track, at, count) }
+}
 
-    @spare[state] = Bounds {
-      low: Int(low >> precision),
-      high: Int((high + certainty - 1) >> precision),
-    }
+spec fn Bounds.hold_from(self, track: Track, state: Int, count: Int) -> Bool {
+  scale = product_of_totals(track.states)
+  @hold(track.ways_to_miss(scale, state, count), power(scale, count))
+}
+
+fn Waiting.new(track: Track) -> Waiting {
+  claim result.follows(track) and result.attempts == 0
+
+  chances = List.filled(track.states.size, Bounds { low: certainty, high: certainty })
+  Waiting { misses: track.states.map(misses_of), chances, spare: chances }
+}
+
+fn Waiting.add_attempt(edit self, track: ProofOnly<Track>) {
+  proved require @follows(track)
+  claim @follows(track) and @attempts == old @attempts + 1
+
+  for state, misses in @misses {
+    invariant @spare.size == track.states.size
+    invariant every at in 0..state { @spare[at].hold_from(track, at, @attempts + 1) }
+
+    @spare[state] = one_more_miss(misses, @chances)
+    proof bounds_carry_over(track, state, @attempts, misses, @chances, @spare[state])
   }
 
   swap(edit @chances, edit @spare)
   @attempts += 1
+}
+
+// The lower bound is rounded down, and the upper one up.
+fn one_more_miss(misses: [Miss], chances: [Bounds]) -> Bounds {
+  claim result.round_outward(low_sum(misses, chances), high_sum(misses, chances))
+
+  var low: i128 = 0, high: i128 = 0
+  for at, miss in misses {
+    invariant low == low_sum(misses[..at], chances) and high == high_sum(misses[..at], chances)
+
+    later = chances[miss.next]
+    low += i128(miss.chance.low) * i128(later.low)
+    high += i128(miss.chance.high) * i128(later.high)
+  }
+
+  Bounds { low: Int(low >> precision), high: Int((high + certainty - 1) >> precision) }
 }
 
 fn Waiting.is_surely_above(self, rank: Rank) -> Bool {
@@ -107,24 +206,48 @@ fn Waiting.is_surely_within(self, rank: Rank) -> Bool {
 
 // Returns none if it takes more than `limit` attempts.
 fn count_exactly(track: Track, rank: Rank, limit: Int) -> Int? {
+  claim if result is some(count) {
+    Percentile.attempts(count).is_true_of(track, rank)
+  } else {
+    track.states.is_empty() or waits_past(track, rank, limit)
+  }
+
   var common = Nat.from_u64(1)
-  for state in track.states { common = least_common_multiple(common, state.total) }
+  for state in track.states {
+    invariant common.value() > 0
+
+    common = least_common_multiple(common, state.total)
+  }
 
   // Each state's chance of missing every attempt so far is its top over `bottom`.
   var tops = List.filled(track.states.size, Nat.from_u64(1)), bottom = Nat.from_u64(1)
-  for attempts in 1..=limit {
-    tops = track.states.map(state => {
-      var sum = Nat.zero()
-      for ticket in state.tickets {
-        if not ticket.value.is_hit { sum = sum.add(ticket.weight.mul(tops[ticket.value.next])) }
-      }
+  for done in 0..limit {
+    invariant are_ways(tops, track, common.value(), done)
+      and bottom.value() == power(common.value(), done)
+    invariant track.states.is_empty() or waits_past(track, rank, done)
 
-      sum.mul(exact_quotient(common, state.total))
-    })
-
+    spec earlier = tops
+    tops = track.states.map(state => ways_after(state, common, tops))
     bottom = bottom.mul(common)
-    if tops[0].mul(Nat.from_u64(rank.one_in)).compare(bottom) <= 0 { return attempts }
+    prove divides_evenly(common.value(), track.states)
+    proof ways_carry_over(track, common.value(), done, earlier, tops)
+    proof track.any_scale_will_do(common.value(), rank.one_in, done + 1)
+    if tops[0].mul(Nat.from_u64(rank.one_in)).compare(bottom) <= 0 { return done + 1 }
   }
 
   none
+}
+
+fn ways_after(state: Lottery<Move>, common: Nat, tops: [Nat]) -> Nat {
+  claim common.value() % state.total.value() == 0
+  claim result.value() == common.value() / state.total.value() * exact_sum(state.tickets, tops)
+
+  var sum = Nat.zero()
+  for at, ticket in state.tickets {
+    invariant sum.value() == exact_sum(state.tickets[..at], tops)
+
+    if not ticket.value.is_hit { sum = sum.add(ticket.weight.mul(tops[ticket.value.next])) }
+  }
+
+  sum.mul(exact_quotient(common, state.total))
 }

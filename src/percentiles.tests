@@ -50,7 +50,7 @@ test "the bounds hold the exact chance, and give the exact count" (sample: Sampl
   hits = merging.merged(track.of(played.chain, played.id(name.name)))
   var waiting = Waiting(hits), exact = List.filled(hits.states.size, Fraction.of(1))
   for _ in 0..6 {
-    waiting.add_attempt()
+    waiting.add_attempt(proof_only(hits))
     exact = hits.states.map(state => {
       var sum = Fraction.of(0)
       for ticket in state.tickets.filter(ticket => not ticket.value.is_hit) {

@@ -1,7 +1,10 @@
 // The states as one prize sees them: all that matters of an attempt is whether it's a hit.
+part proofs/track
+
+import big { power }
 import graph
 import ./chain { Chain }
-import ./lottery { Lottery }
+import ./lottery { Lottery, Ticket, divides_evenly, product_of_totals }
 import ./script { PrizeId }
 
 pub data Move { is_hit: Bool, next: Int }
@@ -24,4 +27,24 @@ pub fn Track.graph(self, test: fn(Move) -> Bool) -> graph.Graph {
       if test(ticket.value) { edges.add(ticket.value.next) }
     }
   })
+}
+
+// Say that each attempt draws one of `scale` equally likely numbers, which the moves share by
+// their weights. This is how many of the ways to draw `count` in a row have no hit.
+pub spec fn Track.ways_to_miss(self, scale: Int, state: Int, count: Int) -> Int {
+  claim if scale >= 0 { result >= 0 }
+  decreases count
+
+  moves = @states.get(state) else return 0
+  if count <= 0 { return 1 }
+  (scale / moves.total.value()) * moves.tickets.sum(ticket => {
+    ticket.weight.value()
+      * if ticket.value.is_hit { 0 } else { @ways_to_miss(scale, ticket.value.next, count - 1) }
+  })
+}
+
+// Whether more than one new player in `one_in` has no hit in the first `count` attempts.
+pub spec fn Track.leaves_waiting(self, one_in: Int, count: Int) -> Bool {
+  scale = product_of_totals(@states)
+  @ways_to_miss(scale, 0, count) * one_in > power(scale, count)
 }
