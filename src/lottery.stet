@@ -243,7 +243,7 @@ proof fn multiple_divides_evenly<T>(scale: Int, factor: Int, lotteries: [Lottery
   }
 }
 
-proof fn scaling_multiplies_weights<T>(tickets: [Ticket<T>], larger: [Ticket<T>], factor: Int) {
+pub proof fn scaling_multiplies_weights<T>(tickets: [Ticket<T>], larger: [Ticket<T>], factor: Int) {
   require larger.size == tickets.size
   require every at, ticket in larger {
     ticket.weight.value() == tickets[at].weight.value() * factor

@@ -3,8 +3,8 @@ part proofs/track
 
 import big { power }
 import graph
-import ./chain { Chain }
-import ./lottery { Lottery, Ticket, divides_evenly, product_of_totals }
+import ./chain { Chain, Outcome }
+import ./lottery { Lottery, Ticket, divides_evenly, product_of_totals, weight_for }
 import ./script { PrizeId }
 
 pub data Move { is_hit: Bool, next: Int }
@@ -12,12 +12,31 @@ pub data Move { is_hit: Bool, next: Int }
 // State 0 is a new player's, and every state can be reached from it.
 pub data Track { states: List<Lottery<Move>> }
 
-pub fn of(chain: Chain, prize: PrizeId) -> Track {
-  Track {
-    states: chain.states.map(state => {
-      state.grouped(outcome => Move { is_hit: outcome.path.has(prize), next: outcome.next })
-    }),
+// Whether it has the chain's states, and each move has the chance of all the outcomes that make it.
+pub spec fn Track.is_view_of(self, chain: Chain, prize: PrizeId) -> Bool {
+  @states.size == chain.states.size
+    and every at, state in chain.states { are_moves_of(@states[at], state, prize) }
+}
+
+spec fn are_moves_of(moves: Lottery<Move>, state: Lottery<Outcome>, prize: PrizeId) -> Bool {
+  moves.total == state.total and every move: Move {
+    weight_for(moves.tickets, move) == state.tickets.sum(ticket => {
+      makes_it = ticket.value.path.has(prize) == move.is_hit and ticket.value.next == move.next
+      if makes_it { ticket.weight.value() } else { 0 }
+    })
   }
+}
+
+pub fn of(chain: Chain, prize: PrizeId) -> Track {
+  claim result.is_view_of(chain, prize)
+
+  Track { states: chain.states.map(state => moves_of(state, prize)) }
+}
+
+fn moves_of(state: Lottery<Outcome>, prize: PrizeId) -> Lottery<Move> {
+  claim are_moves_of(result, state, prize)
+
+  state.grouped(outcome => Move { is_hit: outcome.path.has(prize), next: outcome.next })
 }
 
 // Which states lead to which, by the moves that pass a test.
