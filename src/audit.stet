@@ -4,8 +4,8 @@ import ./drought { DryRun }
 import ./fraction { Fraction }
 import ./merging
 import ./odds { Wait }
-import ./percentiles { Horizon, Percentile }
-import ./play { can_go_without }
+import ./percentiles { Horizon, Percentile, are_percentiles }
+import ./play { can_get, can_go_without, has_states }
 import ./reach { Obstacle }
 import ./script { Listing, PrizeId, Promise, Script }
 import ./shown { Agreement }
@@ -17,6 +17,7 @@ pub data Audit {
   unreachable: List<Unreachable>,
   promises: List<PromiseCheck>,
   listings: List<ListingCheck>,
+  chain: ProofOnly<Chain>,  // the states that all of this is about
 }
 
 pub data PrizeOdds {
@@ -36,10 +37,52 @@ pub data PromiseCheck { promise: Promise, counterexample: DryRun? }
 pub data ListingCheck { listing: Listing, real: Fraction, agreement: Agreement }
 
 pub fn run(script: Script, allowance: Allowance, horizon: Horizon) -> Audit {
+  // Tables that exceed the allowance are refused, and no others are said to.
+  claim if has_states(script, allowance + 1) { fails }
+  claim if fails Refusal.too_many_states { has_states(script, allowance + 1) }
+  claim if succeeds {
+    has_states(script, result.states) and not has_states(script, result.states + 1)
+  }
+
+  // Each promise is called kept exactly when no player can ever break it.
+  claim if succeeds {
+    result.promises.size == script.promises.size and every at, check in result.promises {
+      check.promise == script.promises[at]
+        and (check.counterexample is none)
+          == not can_go_without(script, check.promise.prize, check.promise.within)
+    }
+  }
+
+  // A prize is called unreachable exactly when no player can ever get it.
+  claim if succeeds {
+    are_unreachable(result.unreachable, script, script.prizes.size)
+  }
+
+  // Each prize has its true first chance, percentiles and worst wait.
+  claim if succeeds {
+    result.chain.script == script
+      and result.prizes.size == script.prizes.size
+      and every id, prize in result.prizes { prize.is_true_of(result.chain, id) }
+  }
+
+  // Each shown figure is compared with its own prize's odds, of the kind that it names.
+  claim if succeeds {
+    result.listings.size == script.listings.size and every at, check in result.listings {
+      check.listing == script.listings[at]
+        and result.prizes.get(check.listing.prize) is some(prize)
+        and check.real
+          == (if check.listing.basis is :long_run { prize.long_run } else { prize.first })
+        and check.agreement.describes(check.listing.figure, check.real)
+    }
+  }
+
   states = chain.explore(script, allowance)
   fair_states = with_perfect_numbers(script, allowance)
   var prizes = List<PrizeOdds>(), unreachable = List<Unreachable>()
   for prize in 0..script.prizes.size {
+    invariant prizes.size == prize and every id, each in prizes { each.is_true_of(states, id) }
+    invariant are_unreachable(unreachable, script, prize)
+
     prizes.push(odds_of(states, fair_states, prize, horizon))
     if reach.obstacle(script, states, fair_states, prize) is some(obstacle) {
       unreachable.push(Unreachable { prize, obstacle })
@@ -52,7 +95,34 @@ pub fn run(script: Script, allowance: Allowance, horizon: Horizon) -> Audit {
     unreachable,
     promises: script.promises.map(promise => check_promise(states, promise)),
     listings: script.listings.map(listing => check_listing(listing, prizes[listing.prize])),
+    chain: proof_only(states),
   }
+}
+
+// Whether these are just the prizes that nobody can get, of the first `count`.
+spec fn are_unreachable(listed: [Unreachable], script: Script, count: Int) -> Bool {
+  every prize: PrizeId {
+    listed.any(lost => lost.prize == prize) == (0 <= prize < count and not can_get(script, prize))
+  }
+}
+
+// The long-run odds and the mean aren't covered, since their equations are only tested.
+spec fn PrizeOdds.is_true_of(self, states: Chain, prize: PrizeId) -> Bool {
+  new_player = states.states[0]
+  weight = new_player.tickets.sum(ticket => if ticket.value.path.has(prize) {
+    ticket.weight.value()
+  } else {
+    0
+  })
+
+  @first.is_ratio(weight, new_player.total.value())
+    and (any hits: Track {
+      hits.is_view_of(states, prize) and are_percentiles(@percentiles, hits)
+    })
+    and every limit: Int {
+      (@worst_wait is some(worst) and worst <= limit)
+        == not can_go_without(states.script, prize, limit)
+    }
 }
 
 // The script fits the allowance, but the one that its bias is measured against doesn't.
@@ -68,6 +138,8 @@ fn with_perfect_numbers(script: Script, allowance: Allowance) -> Chain? {
 fn track_of(states: Chain, prize: PrizeId) -> Track { merging.merged(track.of(states, prize)) }
 
 fn odds_of(states: Chain, fair_states: Chain?, prize: PrizeId, horizon: Horizon) -> PrizeOdds {
+  claim if succeeds { result.is_true_of(states, prize) }
+
   hits = track_of(states, prize)
   wait = odds.first_hit(hits)
   PrizeOdds {

@@ -27,7 +27,7 @@ spec fn waits_past(track: Track, rank: Rank, count: Int) -> Bool {
 }
 
 // A count is the first that's enough, and a bound is one that isn't.
-pub spec fn Percentile.is_true_of(self, track: Track, rank: Rank) -> Bool {
+spec fn Percentile.is_true_of(self, track: Track, rank: Rank) -> Bool {
   match self {
     :attempts(count) =>
       waits_past(track, rank, count - 1) and not track.leaves_waiting(rank.one_in, count)
@@ -36,10 +36,13 @@ pub spec fn Percentile.is_true_of(self, track: Track, rank: Rank) -> Bool {
   }
 }
 
+pub spec fn are_percentiles(found: [Percentile], track: Track) -> Bool {
+  found.size == Rank.all.size and every at, rank in Rank.all { found[at].is_true_of(track, rank) }
+}
+
 // Returns one for each of `Rank.all`. `ever` is the chance that the prize comes at all.
 pub fn find(track: Track, ever: Fraction, horizon: Horizon) -> List<Percentile> {
-  claim result.size == Rank.all.size
-    and every at, rank in Rank.all { result[at].is_true_of(track, rank) }
+  claim are_percentiles(result, track)
 
   hopeless = ever.distance(Fraction.of(1))
   var waiting = Waiting(track), found = List<Percentile>()

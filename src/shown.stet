@@ -39,10 +39,23 @@ pub table Agreement | is_true: Bool {
   understated       | false
 }
 
+pub spec fn Agreement.describes(self, figure: Figure, real: Fraction) -> Bool {
+  (top, bottom) = (figure.chance.top.value(), figure.chance.bottom.value())
+  excess = top * real.bottom.value() - real.top.value() * bottom
+  is_close = excess.abs() * figure.slack.bottom.value()
+    <= figure.slack.top.value() * (real.bottom.value() * bottom)
+  if excess == 0 { return self is :exact }
+  if is_close and top != 0 and top != bottom { return self is :rounded }
+  if excess > 0 { self is :overstated } else { self is :understated }
+}
+
 pub fn Figure.compare(self, real: Fraction) -> Agreement {
+  claim result.describes(self, real)
+
   // Rounding never excuses telling players that a prize is certain or impossible when it isn't.
   claim if result.is_true and (@chance.is_one() or @chance.is_zero()) { real == @chance }
 
+  proof real.equals_by_value(@chance)
   if real == @chance { return :exact }
   may_round = not @chance.is_zero() and not @chance.is_one()
   if may_round and not @slack.is_below(real.distance(@chance)) { return :rounded }
