@@ -76,6 +76,9 @@ fn waited(percent: Int, wait: Percentile) -> Waited {
 }
 
 fn promise(script: Script, check: PromiseCheck) -> Promise {
+  claim result.is_guaranteed == (check.counterexample is none)
+    and result.within == check.promise.within
+
   Promise {
     name: script.prizes[check.promise.prize].name,
     within: check.promise.within,

@@ -9,6 +9,7 @@ import ./audit
 import ./chain { Allowance, Refusal }
 import ./exact_report
 import ./percentiles { Horizon }
+import ./play { can_get, can_go_without, has_states }
 import ./report
 import ./solver
 import ./syntax
@@ -55,6 +56,20 @@ fn explain(refusal: Refusal, allowance: Allowance) -> Text {
 }
 
 fn run(options: Options) -> Exit {
+  // A report is only written for tables that fit the allowance which the user gave.
+  claim before io.write_stdout(_) {
+    last syntax.parse returned tables and not has_states(tables, options.max_states + 1)
+  }
+
+  // A run only succeeds if no player can break a promise, and every prize can be had.
+  claim if succeeds and result is :success {
+    last syntax.parse returned tables
+      and (every promise in tables.promises {
+        not can_go_without(tables, promise.prize, promise.within)
+      })
+      and every prize in 0..tables.prizes.size { can_get(tables, prize) }
+  }
+
   text = read_tables(options.file)
   script = syntax.parse(text) catch mistake {
     fail Failure { exit: :bad_input, message: "{options.file}:{mistake.line}: {mistake.message}" }

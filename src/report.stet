@@ -100,6 +100,8 @@ fn promises(script: Script, audit: Audit) -> Text {
 }
 
 fn verdict(script: Script, audit: Audit, check: PromiseCheck) -> Text {
+  claim result.ends_with(": guaranteed") == (check.counterexample is none)
+
   promise = "{script.prizes[check.promise.prize].name} within {check.promise.within}"
   run = check.counterexample else return "{promise}: guaranteed"
   truth = if audit.prizes[check.promise.prize].worst_wait is some(attempts) {
