@@ -17,6 +17,9 @@ pub data TooManyPaths {}
 pub const max_nesting = 1000
 
 pub fn new_player(script: Script) -> Memory {
+  claim result.misses.all(misses => misses == 0)
+    and result.avoided.all(history => history.is_empty())
+
   Memory { misses: List.filled(script.counters, 0), avoided: List.filled(script.histories, []) }
 }
 
@@ -157,13 +160,66 @@ fn picks(table: Table, memory: Memory, generator: Generator?) -> Lottery<PrizeId
   dice.roll(offered.map(entry => Ticket { weight: entry.weight, value: entry.prize }), generator)
 }
 
+// The table that a path rolled at this position.
+spec fn table_at(script: Script, path: [PrizeId], at: Int) -> Table? {
+  script.prizes.get(try path.get(at))?.table
+}
+
+// What a counter holds after the path's first `rolls` rolls.
+spec fn misses_after(script: Script, path: [PrizeId], rolls: Int, counter: Int, was: Int) -> Int {
+  if not 0 < rolls <= path.size { return was }
+  misses = misses_after(script, path, rolls - 1, counter, was)
+  table = table_at(script, path, rolls - 1) else return misses
+  counted(table.guarantees, path[rolls..], counter, misses)
+}
+
+// A hit, however far down, starts a guarantee's count again. A miss adds one, until it's due.
+spec fn counted(rules: [Guarantee], led_to: [PrizeId], counter: Int, was: Int) -> Int {
+  rule = rules.last() else return was
+  misses = counted(rules[..rules.size - 1], led_to, counter, was)
+  if rule.counter != counter { return misses }
+  if rule.hits.any(hit => led_to.has(hit)) { 0 } else { max(misses, min(misses + 1, rule.misses)) }
+}
+
+// What a history holds after the path's first `rolls` rolls.
+spec fn avoided_after(
+  script: Script,
+  path: [PrizeId],
+  rolls: Int,
+  history: Int,
+  was: [PrizeId],
+) -> [PrizeId] {
+  if not 0 < rolls <= path.size { return was }
+  avoided = avoided_after(script, path, rolls - 1, history, was)
+  table = table_at(script, path, rolls - 1) else return avoided
+  rule = table.avoidance else return avoided
+  pick = path.get(rolls) else return avoided
+  if rule.history == history { with_pick(avoided, rule.span, table, pick) } else { avoided }
+}
+
+spec fn with_pick(avoided: [PrizeId], span: Span, table: Table, pick: PrizeId) -> [PrizeId] {
+  match span {
+    :last(count) => (avoided + [pick])[if avoided.size < count { 0 } else { 1 }..]
+    :all => {
+      at = avoided.count(id => id < pick)
+      seen = if avoided.has(pick) { avoided } else { avoided[..at] + [pick] + avoided[at..] }
+      has_more = table.entries.any(entry => entry.weight.value() > 0 and not seen.has(entry.prize))
+      if has_more { seen } else { [] }
+    }
+  }
+}
+
 // Only the tables that were rolled remember anything new.
 pub fn remember(script: Script, memory: Memory, path: [PrizeId]) -> Memory {
+  claim result.comes_from(memory, script, path, path.size)
+
   var next = memory
   for at, id in path {
-    table = script.prizes[id].table else break
+    invariant next.comes_from(memory, script, path, at)
+
+    table = script.prizes[id].table else continue
     led_to = path[at + 1..]
-    for rule in table.guarantees { count_roll(edit next.misses[rule.counter], rule, led_to) }
+    count_misses(edit next.misses, table.guarantees, led_to)
     if table.avoidance is some(rule) {
       note_pick(edit next.avoided[rule.history], rule.span, table, led_to[0])
     }
@@ -172,25 +228,52 @@ pub fn remember(script: Script, memory: Memory, path: [PrizeId]) -> Memory {
   next
 }
 
+spec fn Memory.comes_from(
+  self,
+  earlier: Memory,
+  script: Script,
+  path: [PrizeId],
+  rolls: Int,
+) -> Bool {
+  @misses.size == earlier.misses.size
+    and @avoided.size == earlier.avoided.size
+    and (every at, was in earlier.misses {
+      @misses[at] == misses_after(script, path, rolls, at, was)
+    })
+    and every at, was in earlier.avoided {
+      @avoided[at] == avoided_after(script, path, rolls, at, was)
+    }
+}
+
 // Counting past the point where a guarantee is due would only add states that act alike.
-fn count_roll(edit misses: Int, rule: Guarantee, led_to: [PrizeId]) {
-  if led_to.any(prize => rule.hits.has(prize)) {
-    misses = 0
-  } else if misses < rule.misses {
-    misses += 1
+fn count_misses(edit counters: List<Int>, rules: [Guarantee], led_to: [PrizeId]) {
+  claim counters.size == old counters.size
+    and every at, was in old counters { counters[at] == counted(rules, led_to, at, was) }
+
+  for done, rule in rules {
+    invariant counters.size == old counters.size
+      and every at, was in old counters { counters[at] == counted(rules[..done], led_to, at, was) }
+
+    edit misses = counters[rule.counter]
+    if led_to.any(prize => rule.hits.has(prize)) {
+      misses = 0
+    } else if misses < rule.misses {
+      misses += 1
+    }
   }
 }
 
 fn note_pick(edit avoided: List<PrizeId>, span: Span, table: Table, pick: PrizeId) {
+  claim avoided == with_pick(old avoided, span, table, pick)
+
   match span {
     :last(count) => {
       avoided.push(pick)
       if avoided.size > count { _ = avoided.remove(0) }
     }
     :all => {
-      // The order of the picks makes no difference, so sorting them makes fewer states.
-      avoided.push_unique(pick)
-      avoided.sort()
+      // The order of the picks makes no difference, so keeping them sorted makes fewer states.
+      if not avoided.has(pick) { avoided.insert(avoided.count(id => id < pick), pick) }
       if table.entries.all(entry => entry.weight.is_zero() or avoided.has(entry.prize)) {
         avoided.clear()
       }
