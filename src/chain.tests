@@ -55,6 +55,23 @@ test "a guarantee can count other prizes as hits" {
   expect odds_after(either, "coins") == "bow 1"
 }
 
+test "a hit may be any of a guarantee's names, from any table below it" {
+  deep = """
+    table t; 1 give coins; 1 roll u; after 1 miss of axe or bow or cap give axe
+    table u; 1 roll v; table v; 1 roll w; table w; 1 roll x
+    table x; 1 give bow; 1 give cap; 2 give rags
+    """
+
+  expect odds_after(deep, each("bow", "cap")) == "coins 1/2, bow 1/8, cap 1/8, rags 1/4"
+  expect odds_after(deep, "rags") == "axe 1"
+}
+
+test "a pick comes back just when it leaves a long history" {
+  five = "table t; avoid last 4; 1 give a; 1 give b; 1 give c; 1 give d; 1 give e"
+  expect odds_after(five, "d b a c") == "e 1"
+  expect odds_after(five, "d b a c e") == "d 1"
+}
+
 test "the last picks are left out, and their weight with them" {
   varied = "table t; avoid last 2; 1 give a; 2 give b; 3 give c; 4 give d"
   expect odds_after(varied, "a") == "b 2/9, c 1/3, d 4/9"

@@ -35,6 +35,13 @@ test "a guarantee that never resets locks a prize away" {
   expect long_run(sword).is_zero()
 }
 
+test "there's no mean, however few players are locked out" {
+  sword =
+    track_of("table t; 1 give coins; 1 give sword; after 200 misses of sword give coins", "sword")
+  locked_out = Fraction(Nat.from_u64(1), Nat.from_u64(1).shl(200))
+  expect first_hit(sword) == Wait { ever: Fraction.of(1).distance(locked_out), mean: none }
+}
+
 test "players who end up in different ruts are averaged" {
   ruts = "table t; 1 give a; 3 give b; after 1 miss of b give a; after 1 miss of a give b"
   expect long_run(track_of(ruts, "a")) == Fraction.of(1, 4)
