@@ -1,5 +1,7 @@
 // A lottery whose values are the positions of these weights.
 fn numbered(weights: [u64]) -> Lottery<Int> {
+  require weights.any(weight => weight > 0)
+
   tickets =
     List.filled_by(weights.size, at => Ticket { weight: Nat.from_u64(weights[at]), value: at })
   of(tickets, Nat.from_u64(weights.sum()))
