@@ -47,7 +47,11 @@ pub fn worst_wait(chain: Chain, prize: PrizeId) -> Int? {
   proof states_miss_as_players_do(chain, prize)
   droughts = find_droughts(chain, prize)
   var worst = 1
-  for drought in droughts {
+  for at, drought in droughts {
+    // Some state so far can miss until just before `worst`, and none for longer.
+    invariant worst == 1 or droughts[..at].any(each => lasts(each, worst - 1))
+    invariant worst >= 1 and droughts[..at].all(each => not lasts(each, worst))
+
     :misses(most) = drought else return none
     worst = max(worst, most + 1)
   }
