@@ -30,6 +30,9 @@ test "past the horizon, a wait is only given as a bound" {
   plain = "table t; 99 give coins; 1 give sword"
   expect ranks(plain, 230) == [:attempts(69), :attempts(230), :more_than(230)]
   expect ranks(plain, 229) == [:attempts(69), :more_than(229), :more_than(229)]
+
+  near_tie = "table t; 1{"0".repeat(29)}1 give coins; 9{"0".repeat(30)} give sword"
+  expect ranks(near_tie, 1) == [:attempts(1), :more_than(1), :more_than(1)]
 }
 
 test "players who never get the prize count as the unluckiest" {
