@@ -215,8 +215,6 @@ pub fn remember(script: Script, memory: Memory, path: [PrizeId]) -> Memory {
 
   var next = memory
   for at, id in path {
-    invariant next.comes_from(memory, script, path, at)
-
     table = script.prizes[id].table else continue
     led_to = path[at + 1..]
     count_misses(edit next.misses, table.guarantees, led_to)
@@ -250,10 +248,7 @@ fn count_misses(edit counters: List<Int>, rules: [Guarantee], led_to: [PrizeId])
   claim counters.size == old counters.size
     and every at, was in old counters { counters[at] == counted(rules, led_to, at, was) }
 
-  for done, rule in rules {
-    invariant counters.size == old counters.size
-      and every at, was in old counters { counters[at] == counted(rules[..done], led_to, at, was) }
-
+  for rule in rules {
     edit misses = counters[rule.counter]
     if led_to.any(prize => rule.hits.has(prize)) {
       misses = 0

@@ -87,7 +87,6 @@ fn shares<T: Copy>(entries: [Ticket<T>], generator: Generator, slots: Nat) -> Li
 
   spec range = generator.range.value()
   var found = List<Ticket<T>>(), end = Nat.zero(), numbers_before = Nat.zero()
-  proof splits(generator, slots.value(), 0, 0, range)
   for at, entry in entries {
     invariant found.size == at and end.value() == weight_of(entries[..at])
     invariant numbers_before.value() == landing(generator, slots.value(), 0, end.value(), range)

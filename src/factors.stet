@@ -21,6 +21,7 @@ pub fn gcd(a: Nat, b: Nat) -> Nat {
   x
 }
 
+// Steps stop once half of these are used up, so a quotient or a factor has at most 60 bits.
 const leading_bits = 120
 
 // The number `of_x * x + of_y * y`, and an estimate of its leading bits.
@@ -37,6 +38,7 @@ fn shortened(take x: Nat, take y: Nat) -> (Nat, Nat) {
   var upper = Mix { of_x: 1, of_y: 0, leading: leading(x, dropped) }
   var lower = Mix { of_x: 0, of_y: 1, leading: leading(y, dropped) }
   while lower.leading >= 1 << (leading_bits / 2) {
+    // Whatever the quotients are, the pair keeps its divisor.
     invariant euclid(upper.value(x, y).abs(), lower.value(x, y).abs())
       == euclid(x.value(), y.value())
 
@@ -70,7 +72,6 @@ pub proof fn euclid_scales(factor: Int, a: Int, b: Int) {
   decreases b
 
   if b == 0 { return }
-  division_is_unique(factor * a, factor * b, a / b, factor * (a % b))
   euclid_scales(factor, b, a % b)
 }
 
@@ -82,8 +83,6 @@ proof fn euclid_commutes(a: Int, b: Int) {
 proof fn adding_changes_nothing(a: Int, b: Int) {
   require a >= 0, b >= 0
   claim euclid(a + b, b) == euclid(a, b)
-
-  if b > 0 { division_is_unique(a + b, b, a / b + 1, a % b) }
 }
 
 proof fn multiples_change_nothing(a: Int, b: Int, times: Int) {
@@ -93,19 +92,10 @@ proof fn multiples_change_nothing(a: Int, b: Int, times: Int) {
 
   if times == 0 { return }
   multiples_change_nothing(a + b, b, times - 1)
-  if a >= 0 {
-    adding_changes_nothing(a, b)
-  } else {
-    if a + b <= 0 {
-      adding_changes_nothing(-a - b, b)
-    } else {
-      // Here b is the sum of -a and a + b.
-      adding_changes_nothing(-a, a + b)
-      adding_changes_nothing(a + b, -a)
-      euclid_commutes(b, a + b)
-      euclid_commutes(b, -a)
-      euclid_commutes(-a, a + b)
-    }
+  if a < 0 < a + b {
+    // Here b is the sum of -a and a + b.
+    adding_changes_nothing(-a, a + b)
+    euclid_commutes(-a, a + b)
   }
 }
 
@@ -113,7 +103,5 @@ proof fn any_quotient_will_do(a: Int, b: Int, quotient: Int, rest: Int) {
   require rest == a - quotient * b
   claim euclid(b.abs(), rest.abs()) == euclid(a.abs(), b.abs())
 
-  euclid_commutes(b.abs(), rest.abs())
-  prove min(a, rest) + quotient.abs() * b.abs() == max(a, rest)
   multiples_change_nothing(min(a, rest), b.abs(), quotient.abs())
 }

@@ -68,7 +68,6 @@ pub fn decimal(number: Fraction) -> Text {
 
   ten = Nat.from_u64(10)
   enough = number.bottom.mul(ten.pow(significant_digits - 1))
-  prove power(10, 5) == 100_000 by { unfold power(10, 5) 6 }
   var shifted = number.top, places = 0
   while shifted.compare(enough) < 0 {
     invariant places >= 0 and shifted.value() == number.top.value() * power(10, places)
@@ -80,7 +79,6 @@ pub fn decimal(number: Fraction) -> Text {
 
   rounded = round(shifted, number.bottom)
   prove rounded.whole.value() >= 100_000
-  prove places == 0 or rounded.whole.value() <= 1_000_000
   text = if places <= max_plain_places {
     plain(rounded, places)
   } else {
@@ -95,10 +93,7 @@ fn plain(rounded: Rounded, places: Size) -> Text {
   claim read_number(result) is some(reading)
     and reading.is_of(rounded.whole.value(), places, rounded.is_exact)
 
-  proof decimal_back(rounded.whole.value())
-  text = with_point(rounded.whole.decimal(), places, rounded.is_exact)
-  proof has_no_letters(text)
-  text
+  with_point(rounded.whole.decimal(), places, rounded.is_exact)
 }
 
 fn with_exponent(rounded: Rounded, places: Size) -> Text {
@@ -111,7 +106,6 @@ fn with_exponent(rounded: Rounded, places: Size) -> Text {
   prove digits.size <= 7
   mantissa = with_point(digits, digits.size - 1, rounded.is_exact)
   exponent = places - digits.size + 1
-  proof exponent_reads_back(mantissa, exponent)
   "{mantissa}e-{exponent}"
 }
 
@@ -143,7 +137,6 @@ fn with_point(digits: Str, places: Size, is_exact: Bool) -> Text {
 
   padded = digits.pad_start(places + 1, '0')
   proof leading_zeros_add_nothing(places + 1 - digits.char_count(), digits)
-  prove are_digits(padded) and value_of_digits(padded, 10) == value_of_digits(digits, 10)
   point = padded.size - places
   var end = padded.size
   while is_exact and end > point and padded[end - 1] == '0' {

@@ -115,7 +115,6 @@ pub Fraction is Shown {
         decimal(@top.value()) + "/" + decimal(@bottom.value())
       }
 
-    proof @bottom.equals_by_value(Nat.from_u64(1))
     if @bottom == Nat.from_u64(1) { "{@top}" } else { "{@top}/{@bottom}" }
   }
 }

@@ -71,7 +71,6 @@ pub fn Lottery.and_then<T, U: Copy>(self, parts: [Lottery<U>]) -> Lottery<U> {
   var tickets = List<Ticket<U>>()
   for at, part in parts {
     invariant weight_of(tickets) == weight_of(@tickets[..at]) * common.value()
-    invariant every ticket in tickets { ticket.weight.value() > 0 }
     invariant every done in parts[..at] { common.value() % done.total.value() == 0 }
     invariant every value: U {
       weight_for(tickets, value) == weight_through(@tickets, parts, at, common.value(), value)
@@ -226,20 +225,6 @@ pub proof fn product_divides_evenly<T>(lotteries: [Lottery<T>]) {
   if lotteries.last() is some(last) {
     earlier = lotteries[..lotteries.size - 1]
     product_divides_evenly(earlier)
-    multiple_divides_evenly(product_of_totals(earlier), last.total.value(), earlier)
-    division_is_unique(
-      product_of_totals(lotteries),
-      last.total.value(),
-      product_of_totals(earlier),
-      0,
-    )
-  }
-}
-
-proof fn multiple_divides_evenly<T>(scale: Int, factor: Int, lotteries: [Lottery<T>]) {
-  require divides_evenly(scale, lotteries), factor > 0
-  claim every each in lotteries { scale * factor % each.total.value() == 0 } by {
-    division_is_unique(scale * factor, each.total.value(), scale / each.total.value() * factor, 0)
   }
 }
 

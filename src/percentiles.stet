@@ -47,14 +47,10 @@ pub fn find(track: Track, ever: Fraction, horizon: Horizon) -> List<Percentile> 
   hopeless = ever.distance(Fraction.of(1))
   var waiting = Waiting(track), found = List<Percentile>()
   for at, rank in Rank.all {
-    invariant waiting.follows(track) and found.size == at
-    invariant every i, each in found { each.is_true_of(track, Rank.all[i]) }
-
     // Each rank carries on from the one before, which can't have waited longer.
     invariant every later in Rank.all[at..] { waits_past(track, later, waiting.attempts - 1) }
 
     found.push(waiting.wait_for(track, rank, hopeless, horizon))
-    proof rarer_players_wait_longer(track, rank, waiting.attempts - 1)
   }
 
   found
@@ -83,8 +79,6 @@ fn Waiting.wait_for(
   }
 
   while @is_surely_above(rank) {
-    invariant @follows(track) and waits_past(track, rank, @attempts - 1)
-
     proof @is_sure(track, rank)
     if @attempts == horizon { return :more_than(horizon) }
     @add_attempt(proof_only(track))
@@ -108,7 +102,6 @@ spec fn Bounds.hold(self, top: Int, bottom: Int) -> Bool {
 fn bounds(weight: Nat, total: Nat) -> Bounds {
   claim result.hold(weight.value(), total.value())
 
-  proof big.power_of_two_is_shift(precision)
   division = weight.shl(precision).div_rem(total) else panic("a lottery has a total")
   low = Int(division.quotient.to_u64() else panic("a chance is at most one"))
   Bounds { low, high: if division.remainder.is_zero() { low } else { low + 1 } }
@@ -172,9 +165,6 @@ fn Waiting.add_attempt(edit self, track: ProofOnly<Track>) {
   claim @follows(track) and @attempts == old @attempts + 1
 
   for state, misses in @misses {
-    invariant @spare.size == track.states.size
-    invariant every at in 0..state { @spare[at].hold_from(track, at, @attempts + 1) }
-
     @spare[state] = one_more_miss(misses, @chances)
     proof bounds_carry_over(track, state, @attempts, misses, @chances, @spare[state])
   }
@@ -188,9 +178,7 @@ fn one_more_miss(misses: [Miss], chances: [Bounds]) -> Bounds {
   claim result.round_outward(low_sum(misses, chances), high_sum(misses, chances))
 
   var low: i128 = 0, high: i128 = 0
-  for at, miss in misses {
-    invariant low == low_sum(misses[..at], chances) and high == high_sum(misses[..at], chances)
-
+  for miss in misses {
     later = chances[miss.next]
     low += i128(miss.chance.low) * i128(later.low)
     high += i128(miss.chance.high) * i128(later.high)
@@ -232,7 +220,6 @@ fn count_exactly(track: Track, rank: Rank, limit: Int) -> Int? {
     spec earlier = tops
     tops = track.states.map(state => ways_after(state, common, tops))
     bottom = bottom.mul(common)
-    prove divides_evenly(common.value(), track.states)
     proof ways_carry_over(track, common.value(), done, earlier, tops)
     proof track.any_scale_will_do(common.value(), rank.one_in, done + 1)
     if tops[0].mul(Nat.from_u64(rank.one_in)).compare(bottom) <= 0 { return done + 1 }

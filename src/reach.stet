@@ -58,8 +58,6 @@ proof fn outcomes_are_what_players_get(chain: Chain, prize: PrizeId) {
       chain.outcome_is_possible(at, hit)
       turn = Turn { path: hit.value.path, after: chain.memories[hit.value.next] }
       chain.plays[at].goes_on(chain.script, turn)
-      prove chain.plays[at].then(turn).is_possible(chain.script)
-        and chain.plays[at].then(turn).ends_with_hit(prize)
     }
   }
 

@@ -4,7 +4,6 @@ part of chain
 pub proof fn Chain.has_just_the_states(self) {
   claim every count: Int { has_states(@script, count) == (count <= @states.size) }
 
-  are_counted(@script, @plays, @memories, @states.size)
   prove every memories: List<Memory> {
     if memories.all_distinct(each => each)
         and (every memory in memories { can_have(@script, memory) }) {
@@ -36,10 +35,6 @@ proof fn are_counted(script: Script, plays: [Play], memories: List<Memory>, coun
     memories.all_distinct(each => each),
     count <= memories.size <= Size.max_items()
   claim has_states(script, count)
-
-  prove every at, memory in memories { can_have(script, memory) } by {
-    prove plays[at].is_possible(script)
-  }
 }
 
 // No player is ever in a state that was left out.
@@ -61,7 +56,6 @@ pub proof fn Chain.has_outcome_for(self, state: Int, turn: Turn) {
     ticket.value.path == turn.path and @memories[ticket.value.next] == turn.after
   }
 
-  prove has_true_odds(@states[state], @script, @memories[state])
   prove path_weight(@states[state].tickets, turn.path) > 0
 }
 
@@ -73,7 +67,4 @@ pub proof fn Chain.outcome_is_possible(self, state: Int, ticket: Ticket<Outcome>
       @script,
       @memories[state],
     )
-
-  prove has_true_odds(@states[state], @script, @memories[state])
-  prove path_weight(@states[state].tickets, ticket.value.path) > 0
 }

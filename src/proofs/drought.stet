@@ -43,7 +43,6 @@ proof fn play_on(chain: Chain, prize: PrizeId, play: Play, state: Int, more: Int
   if found is some(miss) {
     chain.outcome_is_possible(state, miss)
     turn = Turn { path: miss.value.path, after: chain.memories[miss.value.next] }
-    play.goes_on(chain.script, turn)
     play_on(chain, prize, play.then(turn), miss.value.next, more - 1, count)
   }
 }
@@ -56,10 +55,7 @@ proof fn trace_back(chain: Chain, prize: PrizeId, play: Play, state: Int, more: 
   claim can_anyone_miss(chain, prize, count)
   decreases count - more
 
-  if more >= count {
-    prove can_miss(chain, prize, state, count)
-    return
-  }
+  if more >= count { return }
 
   earlier = play.without_last()
   chain.has_state_for(earlier)

@@ -31,33 +31,6 @@ proof fn point_reads_back(digits: [u8], point: Int, end: Int) {
 
   claim if end == point { read_plain(digits[..point]) == reading }
   claim read_plain(digits[..point] + "." + digits[point..end]) == reading
-
-  text = digits[..point] + "." + digits[point..end]
-  prove text.find('.') == point
-  prove text[..point] + text[point + 1..] == digits[..end]
-}
-
-proof fn has_no_letters(text: [u8]) {
-  require read_plain(text) is not none
-  claim not text.has('e') and text.first() != '~'
-
-  point = text.find('.') else text.size
-  digits = text[..point] + text[min(point + 1, text.size)..]
-  prove every at in 0..point { text[at] == digits[at] }
-  prove every at in point + 1..text.size { text[at] == digits[at - 1] }
-}
-
-proof fn exponent_reads_back(mantissa: [u8], exponent: Int) {
-  require read_plain(mantissa) is not none, exponent >= 0
-  claim read_plain(mantissa) is some(reading)
-    and read_number(mantissa + "e-" + signed_decimal(exponent))
-      == Reading { ..reading, places: reading.places + exponent }
-
-  has_no_letters(mantissa)
-  decimal_back(exponent)
-  text = mantissa + "e-" + signed_decimal(exponent)
-  prove text.find('e') == mantissa.size
-  prove text[..mantissa.size] == mantissa and text[mantissa.size + 2..] == signed_decimal(exponent)
 }
 
 proof fn mark_is_right(text: [u8], rounded: Rounded, places: Int, top: Int, bottom: Int) {
@@ -66,8 +39,6 @@ proof fn mark_is_right(text: [u8], rounded: Rounded, places: Int, top: Int, bott
   require Reading { digits: rounded.whole.value(), places }.fits(top, bottom, not rounded.is_exact)
   claim if rounded.is_exact { shows(text, top, bottom) } else { shows("~" + text, top, bottom) }
 
-  has_no_letters(text[..text.find('e') else text.size])
-  prove text.first() != '~' and ("~" + text)[1..] == text
   if read_number(text) is some(reading) and rounded.is_exact {
     dropped = places - reading.places
     big.exponents_add(10, reading.places, dropped)

@@ -40,10 +40,6 @@ proof fn same_odds_carry_over(a: [Ticket<Move>], shared: [Ticket<Move>], b: [Tic
   require have_same_odds(a, shared), have_same_odds(b, shared)
   claim every move: Move {
     weight_for(a, move) * weight_of(b) == weight_for(b, move) * weight_of(a)
-  } by {
-    prove (weight_for(a, move) * weight_of(b) - weight_for(b, move) * weight_of(a))
-        * weight_of(shared)
-      == 0
   }
 }
 
@@ -60,7 +56,7 @@ proof fn waits_are_kept(track: Track, classes: [Int], merged: Track) {
     scale = product_of_totals(both)
     lottery.product_divides_evenly(both)
     track.any_scale_will_do(scale, one_in, count)
-    merged.any_scale_will_do(scale, one_in, count)
+    merged.any_scale_will_do(scale, one_in, count)  // Both are now counted in one scale.
     ways_are_kept(track, classes, merged, scale, 0, count)
   }
 }
@@ -117,9 +113,6 @@ proof fn equal_parts(scale: Int, a: Int, a_total: Int, b: Int, b_total: Int) {
   require a_total > 0, b_total > 0, scale % a_total == 0, scale % b_total == 0
   require a * b_total == b * a_total
   claim scale / a_total * a == scale / b_total * b
-
-  prove scale / a_total * a_total == scale and scale / b_total * b_total == scale
-  prove (scale / a_total * a - scale / b_total * b) * a_total == 0
 }
 
 // Takes one move at a time out of both lists.

@@ -2,13 +2,6 @@
 // rank.
 part of percentiles
 
-proof fn rarer_players_wait_longer(track: Track, rank: Rank, count: Int) {
-  require waits_past(track, rank, count)
-  claim every rarer: Rank {
-    if rarer.one_in >= rank.one_in { waits_past(track, rarer, count) }
-  }
-}
-
 proof fn Waiting.is_sure(self, track: Track, rank: Rank) {
   require @follows(track), @chances.size > 0
   claim if @chances[0].low > certainty / rank.one_in {
@@ -20,8 +13,6 @@ proof fn Waiting.is_sure(self, track: Track, rank: Rank) {
   }
 
   prove @chances[0].hold_from(track, 0, @attempts)
-
-  cases rank
 }
 
 spec fn low_sum(misses: [Miss], chances: [Bounds]) -> Int {
@@ -64,7 +55,6 @@ proof fn bounds_carry_over(
   sums_hold(track, count, misses, chances, tickets, total)
   ways = track.ways_through(scale, tickets, count)
   prove ways == track.ways_through(scale, track.states[state].tickets, count)
-  prove track.ways_to_miss(scale, state, count + 1) == scale / total * ways
   rounding_holds(
     next,
     low_sum(misses, chances),
@@ -110,8 +100,9 @@ proof fn sums_hold(
   weight = tickets[last].weight.value()
   later = chances.get(miss.next) else Bounds { low: 0, high: 0 }
   ways = track.ways_to_miss(scale, miss.next, count)
-  prove later.hold(ways, power(scale, count))
   products_hold(miss.chance, weight, total, later, ways, power(scale, count))
+
+  // Each of the three sums grows by one of those products.
   prove low_sum(misses, chances) == low_sum(misses[..last], chances) + miss.chance.low * later.low
   prove high_sum(misses, chances)
     == high_sum(misses[..last], chances) + miss.chance.high * later.high

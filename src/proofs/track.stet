@@ -21,8 +21,6 @@ pub proof fn Track.any_scale_will_do(self, scale: Int, one_in: Int, count: Int) 
 proof fn equal_shares(top: Int, bottom: Int, other_top: Int, other_bottom: Int, one_in: Int) {
   require bottom > 0, other_bottom > 0, top * other_bottom == other_top * bottom
   claim (top * one_in > bottom) == (other_top * one_in > other_bottom)
-
-  prove (top * one_in - bottom) * other_bottom == (other_top * one_in - other_bottom) * bottom
 }
 
 proof fn Track.ways_are_in_proportion(self, scale: Int, other: Int, state: Int, count: Int) {
@@ -95,6 +93,4 @@ proof fn stay_in_proportion(
     other % total == 0,
     top * other_bottom == other_top * bottom
   claim scale / total * top * (other * other_bottom) == other / total * other_top * (scale * bottom)
-
-  prove scale / total * other == other / total * scale
 }
