@@ -122,23 +122,46 @@ The allowance limits states and not time, which grows with the length of the exa
 | Guarantees of 200 and 100 in one table | 20,000 | 105 s |
 
 ## What's proved, checked and tested
+The proofs begin with the tables as they were read, and most end with the findings that both reports
+are written from (`audit.run`). src/play.stet says what a player can do, by the tables' rules. They
+cover the runs that finish, and don't rule out a panic or a very long run.
+
 **Proved:**
 - The outcomes from every state add to exactly one, and each has a chance above 0.
-- The number of random values that's counted for an entry is the number that land on its slots, for
-  both kinds of reduction.
-- Tables that aren't refused have no more states than the allowance, and no outcome leads to a state
-  that's missing.
-- A prize is listed as unreachable exactly when no outcome of any state has it.
-- Odds that are shown as 0% or 100% pass only if they equal the figure that was worked out.
+- A roll gives each pick just the random numbers that land on its slots, for both kinds of
+  reduction. Each way that an attempt can go has the product of its rolls' chances, so none that's
+  possible is dropped. The first-attempt odds are the sum of those that have the prize.
+- A guarantee that's due decides its roll, avoided picks are left out, and an attempt moves the
+  counters and histories of the tables that it rolled. That no two rules share a counter or a
+  history is part of reading the file, and only tested.
+- The states are exactly those that a player can reach, each once.
+- Tables with more states than the allowance are refused, and get no report. No others are said to
+  have too many, though the same tables without their bias may.
+- A prize is listed as unreachable exactly when no player can ever get it.
+- Shown odds are compared with the right prize's figure, and get the right verdict for it. 0% and
+  100% pass only if they're equal to it.
+- A fraction's arithmetic, order and text are exact, and it's always in lowest terms.
+- A decimal or a percentage with no `~` reads as exactly the fraction that it was written from. One
+  with a `~` doesn't, has at least six significant digits, and is within half of its last.
 
-**Checked on every run,** by checks that are proved to be enough:
-- A promise is called guaranteed exactly when no sequence of outcomes, from any state, misses the
-  prize that many times in a row. The worst wait is the least limit for which that holds.
+**Checked on every run,** by checks that are proved to be enough. If one fails, there's no report.
+- A promise is called guaranteed exactly when no player, at any time, can miss the prize that many
+  times in a row. The worst wait is the least limit for which that holds. A run only counts as a
+  success if every promise holds and every prize can be had.
+- Merging the states that act alike changes no new player's chance of still waiting. From there it's
+  proved that a percentile's count is the first that's enough, and that the number after a `>` isn't.
 - An answer from Go is used only if it satisfies every equation exactly. Nothing is proved of the Go
   code itself.
 
-**Only tested:** reading the file, and that the states follow its rules; merging states that act
-alike (also checked on every run); that the equations are the right ones for the odds and the mean;
-the percentiles; the example of a broken promise; the reason why a prize is unreachable; and putting
-all of these results into the reports, with their `~` marks. The states are compared with a plain
-model on generated games, and the figures with a separate slow implementation, test/reference.py.
+**Only tested:**
+- Reading the file, including a shown figure and how far it may have been rounded.
+- That the equations are the right ones, on merged states too. The long-run odds, the bias, the mean,
+  the share who never get a prize, and whether a percentile is `never` all rest on that.
+- That the number after a `>` is the horizon.
+- The refusals for too many rolls, for deep nesting, and for the tables without their bias.
+- The example of a broken promise, and the reason why a prize is unreachable.
+- Putting each finding in its place in the reports, the `up` and `down` figures, and the exit codes.
+
+The states are compared with a plain model on generated games. test/reference.py is a separate slow
+implementation, which draws games with promises and shown odds. It checks the JSON's figures and
+verdicts, replays each example, and checks that the text report says the same, line by line.

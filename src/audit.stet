@@ -106,7 +106,8 @@ spec fn are_unreachable(listed: [Unreachable], script: Script, count: Int) -> Bo
   }
 }
 
-// The long-run odds and the mean aren't covered, since their equations are only tested.
+// The long-run odds, the mean and a percentile of "never" aren't covered, since their equations are
+// only tested.
 spec fn PrizeOdds.is_true_of(self, states: Chain, prize: PrizeId) -> Bool {
   new_player = states.states[0]
   weight = new_player.tickets.sum(ticket => if ticket.value.path.has(prize) {
