@@ -1,4 +1,5 @@
 import random
+import tasks
 import ./fraction { Fraction }
 import ./helpers { game, parse }
 import ./model { Attempt, Name, Sample }
@@ -108,6 +109,21 @@ test "tables are refused exactly when they have more states than the allowance" 
     parse("table t; 1 give a; after 9223372036854775807 misses give b"),
     100,
   ) fails :too_many_states
+}
+
+test "a first attempt with far too many endings is refused in little memory" {
+  zones = List.filled_by(100, n => "table zone{n}; avoid last 1; 1 roll items; 1 give coins;")
+  script = parse("""
+    table t; {List.filled_by(100, n => "1 roll zone{n};").join("")}
+    {zones.join("")}
+    table items; avoid last 1; {List.filled_by(100, n => "1 give item{n};").join("")}
+    """)
+
+  limits = tasks.Limits { memory: 16 << 20 }
+  expect tasks.isolated(
+    limits,
+    f: () => explore(script, 400).states.size,
+  ) fails Refusal.too_many_states
 }
 
 // Tables that each roll the next one from `entries` entries.
