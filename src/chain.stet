@@ -79,7 +79,12 @@ pub fn explore(script: Script, allowance: Allowance) -> Chain {
 
   first = attempt.new_player(script)
   spec start = first
-  var found = Found { memories: [first], numbers: Map(), plays: proof_only([Play { start }]) }
+  var found = Found {
+    allowance,
+    memories: [first],
+    numbers: Map(),
+    plays: proof_only([Play { start }]),
+  }
 
   found.numbers[found.memories[0]] = 0
   var states = List<Lottery<Outcome>>(), room = allowance * rolls_per_allowed_state
@@ -134,7 +139,14 @@ pub fn Chain.rewards_before(self, goal: Int) -> List<PrizeId> {
 }
 
 // The memories that have been seen so far, each of which is a state.
-data Found { memories: List<Memory>, numbers: Map<Memory, Int>, plays: ProofOnly<List<Play>> }
+type Found {
+  allowance: Allowance,
+  memories: List<Memory>,
+  numbers: Map<Memory, Int>,
+  plays: ProofOnly<List<Play>>,
+}
+  // A memory can be large, so even tables that are about to be refused get no more.
+  claim @memories.size <= @allowance
 
 spec fn Found.is_sound(self, script: Script) -> Bool {
   lead_to(script, @plays, @memories)
