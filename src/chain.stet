@@ -89,7 +89,8 @@ pub fn explore(script: Script, allowance: Allowance) -> Chain {
   found.numbers[found.memories[0]] = 0
   var states = List<Lottery<Outcome>>(), room = allowance * rolls_per_allowed_state
   while states.size < found.memories.size {
-    invariant found.is_sound(script) and states.size <= found.memories.size <= allowance
+    invariant found.is_sound(script) and found.allowance == allowance
+    invariant states.size <= found.memories.size
     invariant found.memories.size > 0 and found.memories[0] == start
     invariant every state in states { stays_below(state.tickets, found.memories.size) }
     invariant every at, state in states { has_true_odds(state, script, found.memories[at]) }
@@ -106,10 +107,6 @@ pub fn explore(script: Script, allowance: Allowance) -> Chain {
     }
 
     states.push(found.outcomes(script, states.size, paths))
-    if found.memories.size > allowance {
-      proof are_counted(script, found.plays, found.memories, allowance + 1)
-      fail Refusal.too_many_states
-    }
   }
 
   chain = Chain {
@@ -156,6 +153,10 @@ spec fn Found.is_sound(self, script: Script) -> Bool {
     }
 }
 
+spec fn Found.has_grown_from(self, earlier: Found) -> Bool {
+  @allowance == earlier.allowance and earlier.memories.is_prefix_of(@memories)
+}
+
 // Finds the state that each path from a state leads to, and adds those that are new.
 fn Found.outcomes(edit self, script: Script, from: Size, paths: Lottery<Path>) -> Lottery<Outcome> {
   proved require @is_sound(script) and from < @memories.size
@@ -163,9 +164,13 @@ fn Found.outcomes(edit self, script: Script, from: Size, paths: Lottery<Path>) -
     paths.gives(path, attempt.chance_of(script, @memories[from], path))
   }
 
-  claim @is_sound(script) and (old @memories).is_prefix_of(@memories)
-  claim has_true_odds(result, script, (old @memories)[from])
-  claim moves_on(result.tickets, script, (old @memories)[from], @memories)
+  claim @is_sound(script) and @has_grown_from(old self)
+  claim if succeeds { has_true_odds(result, script, (old @memories)[from]) }
+  claim if succeeds {
+    moves_on(result.tickets, script, (old @memories)[from], @memories)
+  }
+
+  claim if fails { has_states(script, @allowance + 1) }
 
   memory = @memories[from]
   spec play = @plays[from]
@@ -173,7 +178,7 @@ fn Found.outcomes(edit self, script: Script, from: Size, paths: Lottery<Path>) -
   for at, ticket in paths.tickets {
     invariant weight_of(tickets) == weight_of(paths.tickets[..at])
     invariant every each in tickets { each.weight.value() > 0 }
-    invariant @is_sound(script) and (old @memories).is_prefix_of(@memories)
+    invariant @is_sound(script) and @has_grown_from(old self)
     invariant every path: Path {
       path_weight(tickets, path) == weight_for(paths.tickets[..at], path)
     }
@@ -197,14 +202,19 @@ fn Found.outcomes(edit self, script: Script, from: Size, paths: Lottery<Path>) -
 // The state that has this memory, which is added if it's new.
 fn Found.number(edit self, take memory: Memory, _script: Script, play: ProofOnly<Play>) -> Int {
   proved require @is_sound(_script) and play.is_possible(_script) and play.memory() == memory
-  claim @is_sound(_script) and (old @memories).is_prefix_of(@memories)
-  claim 0 <= result < @memories.size and @memories[result] == memory
+  claim @is_sound(_script) and @has_grown_from(old self)
+  claim if succeeds { 0 <= result < @memories.size and @memories[result] == memory }
+  claim if fails { has_states(_script, @allowance + 1) }
 
-  number = @numbers.get_or_insert(memory, @memories.size)
-  if number == @memories.size {
-    @memories.push(memory)
-    @plays = proof_only(@plays + [play])
+  if @numbers.get(memory) is some(number) { return number }
+  number = @memories.size
+  if number == @allowance {
+    proof are_counted(_script, @plays + [play], @memories + [memory], number + 1)
+    fail Refusal.too_many_states
   }
 
+  @numbers[memory] = number
+  @memories.push(memory)
+  @plays = proof_only(@plays + [play])
   number
 }
