@@ -1,4 +1,5 @@
 import random
+import sim
 
 fn nat(n: u64) -> Nat { Nat.from_u64(n) }
 
@@ -32,6 +33,11 @@ test "a wrong answer from Go is never used" {
   )
 
   expect solve(pair()) fails Unsolved {}
+}
+
+test "a crash in Go is a failure, and not a panic here" {
+  sim.allow_panics(1)
+  expect solve([equation(1, 1, [(0, 1)])]) fails Unsolved {}  // x = 1 + x
 }
 
 type Factor = u32 where it > 0

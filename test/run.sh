@@ -27,3 +27,9 @@ expect_text err 'no such file or folder'
 
 expect_exit 0 "$PROGRAM" --help
 expect_text out usage
+
+# These tables fit the allowance, but Go needs many gigabytes to solve them.
+printf 'random 0..18446744073709551615 modulo\ntable t\nafter 19999 misses give sword\n1 give sword\n999 give coins\n' > long.loot
+expect_exit 4 env STET_FOREIGN_MB=1000 "$PROGRAM" long.loot
+expect_text err 'loot-odds: the solver gave no exact answer'
+[ ! -s out ]
