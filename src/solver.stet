@@ -1,6 +1,7 @@
 // Solves linear equations exactly. solver.go does the work with Go's math/big rationals, and since
 // nothing is proved about that, its answer is put back into the equations here before it's used.
 import big { Nat }
+import tasks
 
 // Equation i says that `scale * x[i]` is `constant` plus each term's `factor * x[unknown]`.
 pub data Equation { scale: Nat, constant: Nat, terms: List<Term> }
@@ -19,7 +20,9 @@ pub data Unsolved {}
 pub fn solve(equations: [Equation]) -> Solution {
   claim if succeeds { solves(result, equations) }
 
-  :ok(solution) = Solver.solve(equations) else fail Unsolved {}
+  // If Go crashes, as when it runs out of memory, the call panics.
+  answer = tasks.isolated(f: () => Solver.solve(equations)) catch _ { fail Unsolved {} }
+  :ok(solution) = answer else fail Unsolved {}
   if not is_solution(solution, equations) { fail Unsolved {} }
   solution
 }

@@ -35,9 +35,16 @@ test "a wrong answer from Go is never used" {
   expect solve(pair()) fails Unsolved {}
 }
 
-test "a crash in Go is a failure, and not a panic here" {
+// A crash in the real one ends a test outright, so test/run.sh tries that.
+type Crashing {}
+
+Crashing is Solver {
+  fn solve(self, _equations: [Equation]) -> Solver.solve { panic("Go has crashed") }
+}
+
+test "a crash in Go is a failure, and not a panic here" with Solver = Crashing {} {
   sim.allow_panics(1)
-  expect solve([equation(1, 1, [(0, 1)])]) fails Unsolved {}  // x = 1 + x
+  expect solve(pair()) fails Unsolved {}
 }
 
 type Factor = u32 where it > 0
