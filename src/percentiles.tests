@@ -48,6 +48,16 @@ test "players who never get the prize count as the unluckiest" {
     == [:not_ever, :not_ever, :not_ever]
 }
 
+test "the horizon holds when just half of the players ever get the prize" {
+  half = """
+    table t; 1 give coins; 1 roll u; after 1 miss of u give coins; after 1 miss of coins roll u
+    table u; 1 give rags; after 20 misses give sword
+    """
+
+  expect ranks(half, 21) == [:attempts(21), :not_ever, :not_ever]
+  expect ranks(half, 20) == [:more_than(20), :not_ever, :not_ever]
+}
+
 test "the bounds hold the exact chance, and give the exact count" (sample: Sample, name: Name) {
   played = game(sample.text())
   hits = merging.merged(track.of(played.chain, played.id(name.name)))
