@@ -62,7 +62,7 @@ pub fn run(script: Script, allowance: Allowance, horizon: Horizon) -> Audit {
   claim if succeeds {
     result.chain.script == script
       and result.prizes.size == script.prizes.size
-      and every id, prize in result.prizes { prize.is_true_of(result.chain, id) }
+      and every id, prize in result.prizes { prize.is_true_of(result.chain, id, horizon) }
   }
 
   // Each shown figure is compared with its own prize's odds, of the kind that it names.
@@ -80,7 +80,8 @@ pub fn run(script: Script, allowance: Allowance, horizon: Horizon) -> Audit {
   fair_states = with_perfect_numbers(script, allowance)
   var prizes = List<PrizeOdds>(), unreachable = List<Unreachable>()
   for prize in 0..script.prizes.size {
-    invariant prizes.size == prize and every id, each in prizes { each.is_true_of(states, id) }
+    invariant prizes.size == prize
+      and every id, each in prizes { each.is_true_of(states, id, horizon) }
     invariant are_unreachable(unreachable, script, prize)
 
     prizes.push(odds_of(states, fair_states, prize, horizon))
@@ -108,7 +109,7 @@ spec fn are_unreachable(listed: [Unreachable], script: Script, count: Int) -> Bo
 
 // The long-run odds, the mean and a percentile of "never" aren't covered, since their equations are
 // only tested.
-spec fn PrizeOdds.is_true_of(self, states: Chain, prize: PrizeId) -> Bool {
+spec fn PrizeOdds.is_true_of(self, states: Chain, prize: PrizeId, horizon: Int) -> Bool {
   new_player = states.states[0]
   weight = new_player.tickets.sum(ticket => if ticket.value.path.has(prize) {
     ticket.weight.value()
@@ -120,6 +121,7 @@ spec fn PrizeOdds.is_true_of(self, states: Chain, prize: PrizeId) -> Bool {
     and (any hits: Track {
       hits.is_view_of(states, prize) and are_percentiles(@percentiles, hits)
     })
+    and (every wait in @percentiles { wait.keeps_to(horizon) })
     and every limit: Int {
       (@worst_wait is some(worst) and worst <= limit)
         == not can_go_without(states.script, prize, limit)
@@ -139,7 +141,7 @@ fn with_perfect_numbers(script: Script, allowance: Allowance) -> Chain? {
 fn track_of(states: Chain, prize: PrizeId) -> Track { merging.merged(track.of(states, prize)) }
 
 fn odds_of(states: Chain, fair_states: Chain?, prize: PrizeId, horizon: Horizon) -> PrizeOdds {
-  claim if succeeds { result.is_true_of(states, prize) }
+  claim if succeeds { result.is_true_of(states, prize, horizon) }
 
   hits = track_of(states, prize)
   wait = odds.first_hit(hits)

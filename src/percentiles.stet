@@ -36,6 +36,15 @@ spec fn Percentile.is_true_of(self, track: Track, rank: Rank) -> Bool {
   }
 }
 
+// No wait is followed past the horizon, or given up on before it.
+pub spec fn Percentile.keeps_to(self, horizon: Int) -> Bool {
+  match self {
+    :attempts(count) => count <= horizon
+    :more_than(count) => count == horizon
+    :not_ever => true
+  }
+}
+
 pub spec fn are_percentiles(found: [Percentile], track: Track) -> Bool {
   found.size == Rank.all.size and every at, rank in Rank.all { found[at].is_true_of(track, rank) }
 }
@@ -43,6 +52,7 @@ pub spec fn are_percentiles(found: [Percentile], track: Track) -> Bool {
 // Returns one for each of `Rank.all`. `ever` is the chance that the prize comes at all.
 pub fn find(track: Track, ever: Fraction, horizon: Horizon) -> List<Percentile> {
   claim are_percentiles(result, track)
+  claim every wait in result { wait.keeps_to(horizon) }
 
   hopeless = ever.distance(Fraction.of(1))
   var waiting = Waiting(track), found = List<Percentile>()
@@ -64,8 +74,9 @@ fn Waiting.wait_for(
   horizon: Horizon,
 ) -> Percentile {
   proved require @follows(track) and waits_past(track, rank, @attempts - 1)
-  claim @follows(track) and waits_past(track, rank, @attempts - 1)
-  claim result.is_true_of(track, rank)
+  proved require @attempts <= horizon
+  claim @follows(track) and waits_past(track, rank, @attempts - 1) and @attempts <= horizon
+  claim result.is_true_of(track, rank) and result.keeps_to(horizon)
 
   share = Fraction.of(1, rank.one_in)
   if share.is_below(hopeless) { return :not_ever }
@@ -198,7 +209,7 @@ fn Waiting.is_surely_within(self, rank: Rank) -> Bool {
 // Returns none if it takes more than `limit` attempts.
 fn count_exactly(track: Track, rank: Rank, limit: Int) -> Int? {
   claim if result is some(count) {
-    Percentile.attempts(count).is_true_of(track, rank)
+    count <= limit and Percentile.attempts(count).is_true_of(track, rank)
   } else {
     track.states.is_empty() or waits_past(track, rank, limit)
   }
