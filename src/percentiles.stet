@@ -82,11 +82,9 @@ fn Waiting.wait_for(
   if share.is_below(hopeless) { return :not_ever }
   if share == hopeless {
     // Everyone else must have had it. That's either before any state comes round again, or never.
-    return if count_exactly(track, rank, track.states.size) is some(n) {
-      :attempts(n)
-    } else {
-      :not_ever
-    }
+    limit = min(track.states.size, horizon)
+    if count_exactly(track, rank, limit) is some(n) { return :attempts(n) }
+    return if limit < track.states.size { :more_than(horizon) } else { :not_ever }
   }
 
   while @is_surely_above(rank) {
