@@ -26,6 +26,12 @@ test "a tie counts, and a hair short of one doesn't" {
     == counts([1, 2, 3])
 }
 
+test "a near tie after a long wait is settled quickly" {
+  // One player in ten is still waiting after 690,528.00000008 attempts.
+  expect ranks("table t; 299892 give coins; 1 give sword")
+    == [:attempts(207_870), :attempts(690_529), :more_than(1_000_000)]
+}
+
 test "past the horizon, a wait is only given as a bound" {
   plain = "table t; 99 give coins; 1 give sword"
   expect ranks(plain, 230) == [:attempts(69), :attempts(230), :more_than(230)]
