@@ -3,12 +3,13 @@
 //
 // The exact chance of n misses has about n digits, so it's followed between a lower and an upper
 // bound instead. The count of attempts is still exact, since it's only accepted if both bounds give
-// the same one. If they don't, it's worked out again with no rounding.
+// the same one. If they don't, it's worked out again with far longer bounds, and as a last resort
+// with no rounding.
 part proofs/percentiles
 
 import big { Nat, power }
 import ./fraction { Fraction, exact_quotient, least_common_multiple }
-import ./lottery { Lottery, Ticket, divides_evenly, product_of_totals }
+import ./lottery { Lottery, Ticket, divides_evenly, product_of_totals, weight_of }
 import ./track { Move, Track }
 
 pub table Rank | percent: Int | one_in: u64 {
@@ -95,6 +96,7 @@ fn Waiting.wait_for(
 
   proof @is_sure(track, rank)
   if @is_surely_within(rank) { return :attempts(@attempts) }
+  if count_closely(track, rank, horizon) is some(wait) { return wait }
   if count_exactly(track, rank, horizon) is some(n) { :attempts(n) } else { :more_than(horizon) }
 }
 
@@ -204,6 +206,39 @@ fn Waiting.is_surely_within(self, rank: Rank) -> Bool {
   @chances[0].high <= certainty / Int(rank.one_in)
 }
 
+// Returns none for a tie, or for something very like one.
+fn count_closely(track: Track, rank: Rank, horizon: Horizon) -> Percentile? {
+  claim if result is some(wait) { wait.is_true_of(track, rank) and wait.keeps_to(horizon) }
+
+  // Each state's chance of missing every attempt so far is about its top over `bottom`. Every
+  // attempt rounds the tops down by less than one.
+  bottom = common_total(track).shl(2 * precision)
+  enough = bottom.div_rem(Nat.from_u64(rank.one_in)) else panic("no rank is one in 0")
+  var tops = List.filled(track.states.size, bottom)
+  for done in 0..horizon {
+    invariant are_close(tops, bottom.value(), track, done)
+    invariant done == 0 or tops.size > 0
+    invariant track.states.is_empty() or waits_past(track, rank, done)
+
+    spec earlier = tops
+    tops = track.states.map(state => top_after(state, tops))
+    proof closeness_carries_over(track, bottom.value(), done, earlier, tops)
+    proof closeness_decides(tops, bottom.value(), track, rank, done + 1)
+    if tops[0].compare(enough.quotient) <= 0 {
+      most = tops[0].add(Nat.from_u64(u64(done + 1)))
+      return if most.compare(enough.quotient) <= 0 { :attempts(done + 1) } else { none }
+    }
+  }
+
+  :more_than(horizon)
+}
+
+fn top_after(state: Lottery<Move>, tops: [Nat]) -> Nat {
+  claim is_rounded_down(result.value(), exact_sum(state.tickets, tops), state.total.value())
+
+  (weigh_misses(state, tops).div_rem(state.total) else panic("a lottery has a total")).quotient
+}
+
 // Returns none if it takes more than `limit` attempts.
 fn count_exactly(track: Track, rank: Rank, limit: Int) -> Int? {
   claim if result is some(count) {
@@ -212,14 +247,8 @@ fn count_exactly(track: Track, rank: Rank, limit: Int) -> Int? {
     track.states.is_empty() or waits_past(track, rank, limit)
   }
 
-  var common = Nat.from_u64(1)
-  for state in track.states {
-    invariant common.value() > 0
-
-    common = least_common_multiple(common, state.total)
-  }
-
   // Each state's chance of missing every attempt so far is its top over `bottom`.
+  common = common_total(track)
   var tops = List.filled(track.states.size, Nat.from_u64(1)), bottom = Nat.from_u64(1)
   for done in 0..limit {
     invariant are_ways(tops, track, common.value(), done)
@@ -241,6 +270,12 @@ fn ways_after(state: Lottery<Move>, common: Nat, tops: [Nat]) -> Nat {
   claim common.value() % state.total.value() == 0
   claim result.value() == common.value() / state.total.value() * exact_sum(state.tickets, tops)
 
+  weigh_misses(state, tops).mul(exact_quotient(common, state.total))
+}
+
+fn weigh_misses(state: Lottery<Move>, tops: [Nat]) -> Nat {
+  claim result.value() == exact_sum(state.tickets, tops)
+
   var sum = Nat.zero()
   for at, ticket in state.tickets {
     invariant sum.value() == exact_sum(state.tickets[..at], tops)
@@ -248,5 +283,19 @@ fn ways_after(state: Lottery<Move>, common: Nat, tops: [Nat]) -> Nat {
     if not ticket.value.is_hit { sum = sum.add(ticket.weight.mul(tops[ticket.value.next])) }
   }
 
-  sum.mul(exact_quotient(common, state.total))
+  sum
+}
+
+// The least number that every state's total divides.
+fn common_total(track: Track) -> Nat {
+  claim result.value() > 0
+
+  var common = Nat.from_u64(1)
+  for state in track.states {
+    invariant common.value() > 0
+
+    common = least_common_multiple(common, state.total)
+  }
+
+  common
 }

@@ -180,3 +180,140 @@ proof fn ways_carry_over(track: Track, scale: Int, count: Int, earlier: [Nat], t
     exact_sum(state.tickets, earlier) == track.ways_through(scale, state.tickets, count)
   }
 }
+
+// Whether `ways / all_ways` is from `low / bottom` to `high / bottom`.
+spec fn lie_around(low: Int, high: Int, bottom: Int, ways: Int, all_ways: Int) -> Bool {
+  low * all_ways <= ways * bottom <= high * all_ways
+}
+
+// Whether a top has lost at most one for each of `count` attempts.
+spec fn is_close(top: Int, bottom: Int, track: Track, state: Int, count: Int) -> Bool {
+  scale = product_of_totals(track.states)
+  lie_around(top, top + count, bottom, track.ways_to_miss(scale, state, count), power(scale, count))
+}
+
+spec fn are_close(tops: [Nat], bottom: Int, track: Track, count: Int) -> Bool {
+  tops.size == track.states.size
+    and every at, top in tops { is_close(top.value(), bottom, track, at, count) }
+}
+
+spec fn is_rounded_down(top: Int, sum: Int, total: Int) -> Bool {
+  top * total <= sum <= (top + 1) * total
+}
+
+proof fn closeness_decides(tops: [Nat], bottom: Int, track: Track, rank: Rank, count: Int) {
+  require bottom > 0, count >= 0, are_close(tops, bottom, track, count)
+  claim if tops.first() is some(top) and top.value() > bottom / rank.one_in {
+    track.leaves_waiting(rank.one_in, count)
+  }
+
+  claim if tops.first() is some(top) and top.value() + count <= bottom / rank.one_in {
+    not track.leaves_waiting(rank.one_in, count)
+  }
+
+  top = tops.first() else return
+  prove is_close(top.value(), bottom, track, 0, count)
+  scale = product_of_totals(track.states)
+  sides_agree(
+    top.value(),
+    top.value() + count,
+    bottom,
+    track.ways_to_miss(scale, 0, count),
+    power(scale, count),
+    rank.one_in,
+  )
+}
+
+proof fn sides_agree(low: Int, high: Int, bottom: Int, ways: Int, all_ways: Int, one_in: Int) {
+  require bottom > 0, all_ways > 0, one_in > 0, lie_around(low, high, bottom, ways, all_ways)
+  claim if low > bottom / one_in { ways * one_in > all_ways }
+  claim if high <= bottom / one_in { ways * one_in <= all_ways }
+}
+
+proof fn closeness_carries_over(
+  track: Track,
+  bottom: Int,
+  count: Int,
+  earlier: [Nat],
+  tops: [Nat],
+) {
+  require count >= 0, are_close(earlier, bottom, track, count), tops.size == track.states.size
+  require every at, state in track.states {
+    is_rounded_down(tops[at].value(), exact_sum(state.tickets, earlier), state.total.value())
+  }
+
+  claim are_close(tops, bottom, track, count + 1)
+
+  scale = product_of_totals(track.states)
+  lottery.product_divides_evenly(track.states)
+  prove every at, top in tops { is_close(top.value(), bottom, track, at, count + 1) } by {
+    tickets = track.states[at].tickets
+    total = track.states[at].total.value()
+    sums_are_close(track, bottom, count, earlier, tickets)
+    division_loses_one(
+      top.value(),
+      count,
+      exact_sum(tickets, earlier),
+      total,
+      bottom,
+      track.ways_through(scale, tickets, count),
+      power(scale, count),
+      scale / total,
+    )
+    prove scale / total * (total * power(scale, count)) == power(scale, count + 1)
+  }
+}
+
+proof fn sums_are_close(
+  track: Track,
+  bottom: Int,
+  count: Int,
+  tops: [Nat],
+  tickets: [Ticket<Move>],
+) {
+  spec scale = product_of_totals(track.states)
+
+  require count >= 0, are_close(tops, bottom, track, count)
+
+  claim lie_around(
+    exact_sum(tickets, tops),
+    exact_sum(tickets, tops) + count * weight_of(tickets),
+    bottom,
+    track.ways_through(scale, tickets, count),
+    power(scale, count),
+  )
+
+  decreases tickets.size
+
+  last = tickets.last() else return
+  rest = tickets[..tickets.size - 1]
+  sums_are_close(track, bottom, count, tops, rest)
+  weight = last.weight.value()
+  is_miss = not last.value.is_hit and 0 <= last.value.next < tops.size
+  top = if is_miss { tops[last.value.next].value() } else { 0 }
+  ways = if is_miss { track.ways_to_miss(scale, last.value.next, count) } else { 0 }
+  prove if is_miss { is_close(top, bottom, track, last.value.next, count) }
+  prove lie_around(top, top + count, bottom, ways, power(scale, count))
+  prove lie_around(weight * top, weight * (top + count), bottom, weight * ways, power(scale, count))
+  prove exact_sum(tickets, tops) == exact_sum(rest, tops) + weight * top
+  prove weight_of(tickets) == weight_of(rest) + weight
+  prove track.ways_through(scale, tickets, count)
+    == track.ways_through(scale, rest, count) + weight * ways
+}
+
+proof fn division_loses_one(
+  top: Int,
+  lost: Int,
+  sum: Int,
+  total: Int,
+  bottom: Int,
+  ways: Int,
+  all_ways: Int,
+  factor: Int,
+) {
+  require is_rounded_down(top, sum, total), all_ways > 0, factor >= 0
+  require lie_around(sum, sum + lost * total, bottom, ways, all_ways)
+  claim lie_around(top, top + lost + 1, bottom, factor * ways, factor * (total * all_ways))
+
+  prove lie_around(top, top + lost + 1, bottom, ways, total * all_ways)
+}
