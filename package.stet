@@ -4,5 +4,7 @@ stet 55 sha384:26ddffcae810c9e652173bd82c143449b901fbec22662ef3d37be99e9c436ea6b
 limits src/main.stet
   may read args
   only src/main may use files
+  // Only src/solver hears from Go, so no answer can skip its check.
+  only src/solver may use src/solver.Solver
 
 foreign src/solver sandboxed

@@ -17,6 +17,7 @@ pub data TooManyPaths {}
 pub const max_nesting = 1000
 
 pub fn new_player(script: Script) -> Memory {
+  claim result.misses.size == script.counters and result.avoided.size == script.histories
   claim result.misses.all(misses => misses == 0)
     and result.avoided.all(history => history.is_empty())
 

@@ -176,6 +176,12 @@ fn check_listing(listing: Listing, prize: PrizeOdds) -> ListingCheck {
   ListingCheck { listing, real, agreement: listing.figure.compare(real) }
 }
 
+pub spec fn Audit.is_clean(self) -> Bool {
+  @unreachable.is_empty()
+    and (every check in @promises { check.counterexample is none })
+    and every check in @listings { check.agreement is :exact | :rounded }
+}
+
 // How many things the designers should look at.
 pub fn Audit.problems(self) -> Int {
   @unreachable.size

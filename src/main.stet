@@ -61,6 +61,9 @@ fn run(options: Options) -> Exit {
     last syntax.parse returned tables and not has_states(tables, options.max_states + 1)
   }
 
+  // There's no other way for it to print one.
+  claim never uses Stdout except [io.write_stdout]
+
   // A run only succeeds if no player can break a promise, and every prize can be had.
   claim if succeeds and result is :success {
     last syntax.parse returned tables
@@ -68,6 +71,12 @@ fn run(options: Options) -> Exit {
         not can_go_without(tables, promise.prize, promise.within)
       })
       and every prize in 0..tables.prizes.size { can_get(tables, prize) }
+  }
+
+  // Wrong shown odds fail it too, and it finds no problem that the findings don't list.
+  claim if succeeds {
+    last audit.run returned found
+      and result == if found.is_clean() { :success } else { :problems_found }
   }
 
   text = read_tables(options.file)

@@ -18,6 +18,9 @@ pub table Rank | percent: Int | one_in: u64 {
   very_unlucky | 99           | 100
 }
 
+// The percentage that a report prints is the one that the counts are proved for.
+claim every rank: Rank { (100 - rank.percent) * rank.one_in == 100 }
+
 // The most attempts that a wait is followed for.
 pub type Horizon = Int where it >= 1
 
