@@ -280,9 +280,7 @@ fn weigh_misses(state: Lottery<Move>, tops: [Nat]) -> Nat {
   claim result.value() == exact_sum(state.tickets, tops)
 
   var sum = Nat.zero()
-  for at, ticket in state.tickets {
-    invariant sum.value() == exact_sum(state.tickets[..at], tops)
-
+  for ticket in state.tickets {
     if not ticket.value.is_hit { sum = sum.add(ticket.weight.mul(tops[ticket.value.next])) }
   }
 
@@ -294,11 +292,7 @@ fn common_total(track: Track) -> Nat {
   claim result.value() > 0
 
   var common = Nat.from_u64(1)
-  for state in track.states {
-    invariant common.value() > 0
-
-    common = least_common_multiple(common, state.total)
-  }
+  for state in track.states { common = least_common_multiple(common, state.total) }
 
   common
 }

@@ -212,7 +212,6 @@ proof fn closeness_decides(tops: [Nat], bottom: Int, track: Track, rank: Rank, c
   }
 
   top = tops.first() else return
-  prove is_close(top.value(), bottom, track, 0, count)
   scale = product_of_totals(track.states)
   sides_agree(
     top.value(),
@@ -293,10 +292,11 @@ proof fn sums_are_close(
   top = if is_miss { tops[last.value.next].value() } else { 0 }
   ways = if is_miss { track.ways_to_miss(scale, last.value.next, count) } else { 0 }
   prove if is_miss { is_close(top, bottom, track, last.value.next, count) }
-  prove lie_around(top, top + count, bottom, ways, power(scale, count))
   prove lie_around(weight * top, weight * (top + count), bottom, weight * ways, power(scale, count))
-  prove exact_sum(tickets, tops) == exact_sum(rest, tops) + weight * top
+
+  // Each of the three sums grows by the last ticket's part.
   prove weight_of(tickets) == weight_of(rest) + weight
+  prove exact_sum(tickets, tops) == exact_sum(rest, tops) + weight * top
   prove track.ways_through(scale, tickets, count)
     == track.ways_through(scale, rest, count) + weight * ways
 }
@@ -314,6 +314,4 @@ proof fn division_loses_one(
   require is_rounded_down(top, sum, total), all_ways > 0, factor >= 0
   require lie_around(sum, sum + lost * total, bottom, ways, all_ways)
   claim lie_around(top, top + lost + 1, bottom, factor * ways, factor * (total * all_ways))
-
-  prove lie_around(top, top + lost + 1, bottom, ways, total * all_ways)
 }
