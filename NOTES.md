@@ -9,6 +9,15 @@ SPEC.md is a brief, so these were decided here, and the owner may want them othe
 - **Whom does a guarantee cover?** Every player at every moment, and not only a new one.
 - **Which odds are players shown?** The long-run odds, with guarantees counted, unless the file says
   that they're the odds of a first attempt.
+- **Should time and memory have a limit too?** They have none, so tables that fit the allowance can
+  take minutes, or all of the machine's memory: a guarantee of 20,000 with 32-bit random numbers
+  needs over 9 GB. Even a refusal takes about a megabyte for each table that avoids repeats. A limit
+  would refuse some games that can be solved today.
+- **Should text that's easy to misread be refused?** Each of these is accepted, and changes the odds
+  with no warning. Refusing them would also refuse `coins#comment`, and some names that work today.
+  - `#` begins a comment even inside a word, so `potion#1` and `potion#2` are both `potion`.
+  - Names are compared byte for byte, so one with a no-break or zero-width space is another prize.
+  - Only LF and CR LF end a line, so a comment that ends in a lone CR hides the next statement.
 
 ## Rules that must always hold
 1. The outcomes from every state add to exactly one.
@@ -29,6 +38,8 @@ SPEC.md is a brief, so these were decided here, and the owner may want them othe
 - A percentage that's exactly half of its last digit from the real odds passes, on either side.
 - If players can end up in different ruts, the long-run odds are the average over all players.
 - If some players never get a prize, the report gives their share in place of a mean.
+- If a percentile's share is exactly that of the players who ever get the prize, and the horizon is
+  below the number of states, the report may give `>` the horizon where the answer is `never`.
 - With a `random` line, the same tables with perfect numbers have to fit the allowance too.
 - Tables that nest more than 1,000 deep are refused as too large, and a number has at most 5,000
   digits.

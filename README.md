@@ -108,17 +108,23 @@ particular generator aren't modeled.
 
 The file may be `-`, for standard input. The exit code is 0 if all is well, 1 for a broken promise,
 wrong shown odds or an unreachable prize, 2 for bad input, 3 if the tables are refused as too large,
-and 4 if the report couldn't be solved or written.
+and 4 if the report couldn't be solved or written, as when Go runs out of memory. It's also 2 if the
+Go half can't start.
 
-The allowance limits states and not time, which grows with the length of the exact answers:
+The allowance limits states, and not time or memory. Those grow with the length of the exact answers,
+and with the number of prizes:
 
 | Game | States | Time |
 |-|-:|-:|
 | examples/banner.loot | 11,970 | 2 s |
 | `avoid all` with 14 different weights | 16,383 | 6 s |
+| One table of 8,000 rewards (twice as many take four times as long) | 1 | 7 s |
 | One guarantee of 20,000, which also takes a few gigabytes | 20,000 | 30 s |
+| One of 10,000 with 64-bit random numbers, which takes 6.5 GB | 10,001 | 35 s |
 | The banner with a reward of one in seven million (a lower `--horizon` shortens this) | 15,390 | 40 s |
+| A reward of one in 100 million, with `--horizon 1000000000` | 1 | 50 s |
 | `avoid last 2` with 30 different weights | 901 | 60 s |
+| Exactly half of the players reach a guarantee of 8,000 (a lower `--horizon` shortens this) | 8,003 | 90 s |
 | Guarantees of 200 and 100 in one table | 20,000 | 105 s |
 
 ## What's proved, checked and tested
@@ -136,10 +142,14 @@ cover the runs that finish, and don't rule out a panic or a very long run.
   history is part of reading the file, and only tested.
 - The states are exactly those that a player can reach, each once.
 - Tables with more states than the allowance are refused, and get no report. No others are said to
-  have too many, though the same tables without their bias may.
+  have too many, though the same tables without their bias may. The search never keeps more
+  states than the allowance.
 - A prize is listed as unreachable exactly when no player can ever get it.
 - Shown odds are compared with the right prize's figure, and get the right verdict for it. 0% and
   100% pass only if they're equal to it.
+- A run that writes its report counts as a success exactly when the findings have no broken promise,
+  wrong shown odds or unreachable prize.
+- A percentile's count is never past the horizon, and the number after a `>` is the horizon.
 - A fraction's arithmetic, order and text are exact, and it's always in lowest terms.
 - A decimal or a percentage with no `~` reads as exactly the fraction that it was written from. One
   with a `~` doesn't, has at least six significant digits, and is within half of its last.
@@ -157,7 +167,7 @@ cover the runs that finish, and don't rule out a panic or a very long run.
 - Reading the file, including a shown figure and how far it may have been rounded.
 - That the equations are the right ones, on merged states too. The long-run odds, the bias, the mean,
   the share who never get a prize, and whether a percentile is `never` all rest on that.
-- That the number after a `>` is the horizon.
+- That a near tie in a percentile is settled quickly, and that a crash in Go ends with no report.
 - The refusals for too many rolls, for deep nesting, and for the tables without their bias.
 - The example of a broken promise, and the reason why a prize is unreachable.
 - Putting each finding in its place in the reports, the `up` and `down` figures, and the exit codes.
