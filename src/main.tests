@@ -85,6 +85,26 @@ test "input that can't be used exits with 2" with scenarios {
   })
 }
 
+// The file is bad input, with or without --json.
+fn expect_mistake(tables: Str, line: Int, message: Str) {
+  scenarios.run(main, autostart: false, files: [("chest.loot", tables)], () => {
+    for command in ["chest.loot", "--json chest.loot"] {
+      expect run_command(command) == refusal(2, "chest.loot:{line}: {message}")
+    }
+  })
+}
+
+test "a # inside a word is refused" with scenarios {
+  message = "a # begins a comment only at the start of a line, or after a space or a tab"
+  expect_mistake("table chest\n1 give potion#1\n3 give potion#2\n", 2, message)
+  expect_mistake(
+    "table chest\n1 give sword\n3 give coins\nshown sword 25%#checked at first\n",
+    4,
+    message,
+  )
+  expect_mistake("table chest\n1 give coins#note # more\n", 2, message)
+}
+
 test "a report that can't be written exits with 4" with scenarios {
   with_tool(() => {
     process = start_command("chest.loot")
