@@ -6,6 +6,7 @@ import ./script {
   Avoidance, Basis, Entry, Guarantee, Listing, Prize, PrizeId, Promise, Script, Span, Table,
 }
 import ./shown
+import ./statements
 
 pub data Mistake { line: Int, message: Text }
 
@@ -29,9 +30,8 @@ type Reader {
 
 pub fn parse(text: Str) -> Script {
   var reader = Reader {}
-  for index, line in text.trim_prefix("\u{feff}").lines() {
+  for index, statement in statements.split(text.trim_prefix("\u{feff}")) {
     reader.line = index + 1
-    (statement, _comment) = line.cut('#')
     reader.read_statement(statement.words().list())
   }
 
