@@ -14,8 +14,7 @@ SPEC.md is a brief, so these were decided here, and the owner may want them othe
   needs over 9 GB. Even a refusal takes about a megabyte for each table that avoids repeats. A limit
   would refuse some games that can be solved today.
 - **Should text that's easy to misread be refused?** Each of these is accepted, and changes the odds
-  with no warning. Refusing them would also refuse `coins#comment`, and some names that work today.
-  - `#` begins a comment even inside a word, so `potion#1` and `potion#2` are both `potion`.
+  with no warning. Refusing them would also refuse some names that work today.
   - Names are compared byte for byte, so one with a no-break or zero-width space is another prize.
   - Only LF and CR LF end a line, so a comment that ends in a lone CR hides the next statement.
 
@@ -26,6 +25,8 @@ SPEC.md is a brief, so these were decided here, and the owner may want them othe
 4. No estimate is passed off as exact: a figure is either exact, or marked as rounded or as a bound.
 5. A reward is called unreachable exactly when no player can ever get it.
 6. An entry's odds are those of the random numbers that really land on it.
+7. No part of a statement is ever dropped as a comment unless its `#` begins the line or follows a
+   space or a tab.
 
 ## Other rules
 - A table's counters and history move only when that table is rolled.

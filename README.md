@@ -82,8 +82,9 @@ rare 11%: right when rounded, and it's really ~11.2607% (up ~2.36963%)
 - A rounded figure begins with `~`, and a wait past the horizon with `>`. The rest are exact.
 
 ## The tables
-A file has one statement on each line. Indentation is ignored, `#` begins a comment, and a name is
-any one word. An attempt rolls the first table, and ends with one reward.
+A file has one statement on each line. Indentation is ignored, and a name is any one word. A `#`
+begins a comment at the start of a line, or straight after a space or a tab. An attempt rolls the
+first table, and ends with one reward.
 
 | Line | Meaning |
 |-|-|
@@ -98,6 +99,9 @@ any one word. An attempt rolls the first table, and ends with one reward.
 
 The random numbers are taken to be independent, and even over their range. Patterns within a
 particular generator aren't modeled.
+
+Text that doesn't say what it seems to say is refused as bad input, with its line:
+- A line whose first `#` is inside a word or at its end, as in `potion#1` or `coins#note`.
 
 ## Options and exit codes
 | Option | |

@@ -6,9 +6,7 @@ import ./script {
   Avoidance, Basis, Entry, Guarantee, Listing, Prize, PrizeId, Promise, Script, Span, Table,
 }
 import ./shown
-import ./statements
-
-pub data Mistake { line: Int, message: Text }
+import ./statements { Mistake }
 
 // A name that a line uses. A table may be defined further down, so these are checked at the end.
 data Mention { line: Int, prize: PrizeId, needs: Need }
