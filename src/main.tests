@@ -105,6 +105,49 @@ test "a # inside a word is refused" with scenarios {
   expect_mistake("table chest\n1 give coins#note # more\n", 2, message)
 }
 
+test "a character that can't be seen is refused, by its code" with scenarios {
+  message = "can't be seen, so it's only allowed in a comment"
+  expect_mistake(
+    "table chest\n1 give sword\n1 give sword\u{a0}\n2 give coins\nshown sword 25%\n",
+    3,
+    "U+00A0 {message}",
+  )
+  expect_mistake(
+    "table chest\nafter 2 misses give sword\n1 give sword\n3 give coins\npromise sw\u{200b}ord within 3\n",
+    5,
+    "U+200B {message}",
+  )
+
+  // The designer sees a space before this #, so it's the character that needs explaining.
+  expect_mistake("table chest\n1 give sword\u{a0}# rare\n", 2, "U+00A0 {message}")
+
+  // Only one byte order mark is skipped.
+  expect_mistake("\u{feff}\u{feff}table chest\n1 give sword\n", 1, "U+FEFF {message}")
+}
+
+test "comments may have such characters, and names may have accents" with scenarios {
+  tables = "\u{feff}#odds\r\ntable chest # the\u{a0}first\u{200b} chest, no#1\r\n"
+    + "\t1 give épée\t#rare\r\n  ## common\r\n  3 give coins\r\n"
+  report = """
+    Solved 1 state. A figure with ~ is rounded, and the rest are exact.
+
+    ODDS   first attempt  long run
+    épée             25%       25%
+    coins            75%       75%
+
+    ATTEMPTS NEEDED      mean  50% by  90% by  99% by     worst
+    épée                    4       3       9      17  no limit
+    coins            ~1.33333       1       2       4  no limit
+
+    0 problems found.
+
+    """
+
+  with_tool(() => {
+    expect run_command("-", input: tables) == CommandResult { stdout: report }
+  })
+}
+
 test "a report that can't be written exits with 4" with scenarios {
   with_tool(() => {
     process = start_command("chest.loot")
