@@ -99,3 +99,50 @@ test "shown odds are for the long run, unless they say otherwise" {
     == "1: expected `shown NAME CHANCE`, or `shown NAME CHANCE at first`"
   expect complaint("shown a 0.5") == "1: a chance is from 0% to 100%, or a fraction such as 1/200"
 }
+
+// This list is written from README.md, and not from the code.
+fn invisible_codes() -> List<Int> {
+  var codes: List<Int> = [0x00a0, 0x00ad, 0x1680, 0x180e, 0x3000, 0xfeff]
+  for (first, last) in [(0x2000, 0x200f), (0x202a, 0x202f), (0x205f, 0x206f)] {
+    for code in first..=last { codes.push(code) }
+  }
+
+  codes
+}
+
+fn character(code: Int) -> Char { Char.of(u32(code)) else panic("the test names a character") }
+
+fn is_refused_for(text: Str, line: Int, code: Int) -> Bool {
+  complaint(text).starts_with("{line}: U+{code.hex(4).upper_ascii()} ")
+}
+
+const every_kind_of_line = """
+  #odds
+  random 0..9 scaled
+  table t # no#1
+  \tavoid all
+
+    after 2 misses of é or 剣 give 剣\t#rare
+    3 give é
+    ## common
+  promise 剣 within 3
+  shown é 7.5% at first
+  """
+
+test "an invisible character is refused anywhere but in a comment, where it changes nothing" {
+  good = each("", "\u{feff}") + every_kind_of_line
+  script = parse(good)
+  for at in 0..=good.size {
+    if not good.is_boundary(at) { continue }
+    lines_before = good[..at].split('\n').list()
+    is_in_comment = lines_before[lines_before.size - 1].has('#')
+    for code in invisible_codes() {
+      changed = "{good[..at]}{character(code)}{good[at..]}"
+      if is_in_comment or changed == "\u{feff}{every_kind_of_line}" {
+        expect parse(changed) == script
+      } else {
+        expect is_refused_for(changed, lines_before.size, code)
+      }
+    }
+  }
+}
