@@ -15,7 +15,6 @@ SPEC.md is a brief, so these were decided here, and the owner may want them othe
   would refuse some games that can be solved today.
 - **Should text that's easy to misread be refused?** Each of these is accepted, and changes the odds
   with no warning. Refusing them would also refuse some names that work today.
-  - Names are compared byte for byte, so one with a no-break or zero-width space is another prize.
   - Only LF and CR LF end a line, so a comment that ends in a lone CR hides the next statement.
 
 ## Rules that must always hold

@@ -102,6 +102,12 @@ particular generator aren't modeled.
 
 Text that doesn't say what it seems to say is refused as bad input, with its line:
 - A line whose first `#` is inside a word or at its end, as in `potion#1` or `coins#note`.
+- A character that can't be seen, outside a comment: U+00A0, U+00AD, U+1680, U+180E, U+2000 to
+  U+200F, U+202A to U+202F, U+205F to U+206F, U+3000 and U+FEFF. The message gives its code. One
+  U+FEFF at the very start of the file is skipped.
+
+Names may have accented letters and other scripts, and are compared byte for byte. So **two names
+that only look alike are two prizes,** such as one with a Latin `o` and one with a Cyrillic `о`.
 
 ## Options and exit codes
 | Option | |

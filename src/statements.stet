@@ -2,6 +2,11 @@
 
 pub data Mistake { line: Int, message: Text }
 
+fn is_invisible(c: Char) -> Bool {
+  Int(c) is 0x00a0 | 0x00ad | 0x1680 | 0x180e | 0x2000..=0x200f | 0x202a..=0x202f | 0x205f..=0x206f
+    | 0x3000 | 0xfeff
+}
+
 // Whether a `#` here is at the start of its line, or straight after a space or a tab.
 spec fn may_begin_comment(line: [u8], at: Int) -> Bool {
   at == 0 or (0 < at <= line.size and line[at - 1] is ' ' | '\t')
@@ -15,10 +20,12 @@ spec fn is_statement_of(statement: [u8], line: [u8]) -> Bool {
     and (end == line.size or (line[end] == '#' and may_begin_comment(line, end)))
 }
 
-spec fn is_misleading(line: [u8]) -> Bool {
-  line.find('#') is some(at) and not may_begin_comment(line, at)
+spec fn is_misleading(line: Str) -> Bool {
+  (line.bytes.find('#') is some(at) and not may_begin_comment(line, at))
+    or line.cut('#').0.char_list().any(c => is_invisible(c))
 }
 
+// `lines` skips one byte order mark at the start of the text.
 pub fn split(text: Str) -> List<Str> {
   // Nothing but a comment is ever dropped.
   claim if succeeds {
@@ -42,9 +49,15 @@ fn complaint_about(line: Str) -> Text? {
   claim (result is not none) == is_misleading(line)
 
   (statement, comment) = line.cut('#')
+  if statement.char_list().first_where(c => is_invisible(c)) is some(c) {
+    return "{code_of(c)} can't be seen, so it's only allowed in a comment"
+  }
+
   if comment is not none and statement.bytes.last() is some(before) and before is not ' ' | '\t' {
     return "a # begins a comment only at the start of a line, or after a space or a tab"
   }
 
   none
 }
+
+fn code_of(c: Char) -> Text { "U+{Int(c).hex(4).upper_ascii()}" }

@@ -28,7 +28,7 @@ type Reader {
 
 pub fn parse(text: Str) -> Script {
   var reader = Reader {}
-  for index, statement in statements.split(text.trim_prefix("\u{feff}")) {
+  for index, statement in statements.split(text) {
     reader.line = index + 1
     reader.read_statement(statement.words().list())
   }

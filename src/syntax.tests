@@ -146,3 +146,15 @@ test "an invisible character is refused anywhere but in a comment, where it chan
     }
   }
 }
+
+test "a name may have any other character, and is compared byte for byte" {
+  invisible = Set.of(invisible_codes())
+  var name = ""
+  for code in 0x21..=0x10ffff {
+    c = Char.of(u32(code)) else continue
+    if c != '#' and not c.is_unsafe_to_print() and not invisible.has(code) { name.push_char(c) }
+  }
+
+  script = parse("table t\n1 give {name}\n1 give \u{e9}\n1 give e\u{301}")
+  expect script.prizes.map(prize => prize.name) == ["t", name, "\u{e9}", "e\u{301}"]
+}
