@@ -148,6 +148,14 @@ test "comments may have such characters, and names may have accents" with scenar
   })
 }
 
+test "a line break other than LF or CR LF is refused, by its code" with scenarios {
+  message = "isn't allowed, even in a comment, since only LF or CR LF ends a line"
+  expect_mistake("table chest\n1 give sword\n# common\r3 give coins\n", 3, "U+000D {message}")
+  expect_mistake("table chest\n1 give sword # rare\u{2028}3 give coins\n", 2, "U+2028 {message}")
+  expect_mistake("table chest\r1 give sword\r", 1, "U+000D {message}")
+  expect_mistake("table chest\r\n1 give sword{each("\r", "\r\r\n")}", 2, "U+000D {message}")
+}
+
 test "a report that can't be written exits with 4" with scenarios {
   with_tool(() => {
     process = start_command("chest.loot")
