@@ -147,6 +147,26 @@ test "an invisible character is refused anywhere but in a comment, where it chan
   }
 }
 
+test "a line break is refused anywhere, unless it makes an LF into a CR LF" {
+  good = every_kind_of_line.replace("\n", each("\n", "\r\n"))
+  script = parse(good)
+  for at in 0..=good.size {
+    if not good.is_boundary(at) { continue }
+    (before, after) = (good[..at], good[at..])
+    for code in [0x0b, 0x0c, 0x0d, 0x85, 0x2028, 0x2029] {
+      changed = "{before}{character(code)}{after}"
+      line = before.count("\n") + 1
+      if before.ends_with("\r") {
+        expect is_refused_for(changed, line, 0x0d)
+      } else if code == 0x0d and after.starts_with("\n") {
+        expect parse(changed) == script
+      } else {
+        expect is_refused_for(changed, line, code)
+      }
+    }
+  }
+}
+
 test "a name may have any other character, and is compared byte for byte" {
   invisible = Set.of(invisible_codes())
   var name = ""
