@@ -13,9 +13,6 @@ SPEC.md is a brief, so these were decided here, and the owner may want them othe
   take minutes, or all of the machine's memory: a guarantee of 20,000 with 32-bit random numbers
   needs over 9 GB. Even a refusal takes about a megabyte for each table that avoids repeats. A limit
   would refuse some games that can be solved today.
-- **Should text that's easy to misread be refused?** Each of these is accepted, and changes the odds
-  with no warning. Refusing them would also refuse some names that work today.
-  - Only LF and CR LF end a line, so a comment that ends in a lone CR hides the next statement.
 
 ## Rules that must always hold
 1. The outcomes from every state add to exactly one.
@@ -26,6 +23,8 @@ SPEC.md is a brief, so these were decided here, and the owner may want them othe
 6. An entry's odds are those of the random numbers that really land on it.
 7. No part of a statement is ever dropped as a comment unless its `#` begins the line or follows a
    space or a tab.
+8. Putting one of the characters that README.md lists anywhere in a good file either gets it refused
+   or leaves its report the same.
 
 ## Other rules
 - A table's counters and history move only when that table is rolled.

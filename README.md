@@ -105,6 +105,8 @@ Text that doesn't say what it seems to say is refused as bad input, with its lin
 - A character that can't be seen, outside a comment: U+00A0, U+00AD, U+1680, U+180E, U+2000 to
   U+200F, U+202A to U+202F, U+205F to U+206F, U+3000 and U+FEFF. The message gives its code. One
   U+FEFF at the very start of the file is skipped.
+- Any line break but LF or CR LF, even in a comment: a carriage return with no LF straight after it,
+  U+000B, U+000C, U+0085, U+2028 and U+2029. The message gives its code, and counts lines by LFs.
 
 Names may have accented letters and other scripts, and are compared byte for byte. So **two names
 that only look alike are two prizes,** such as one with a Latin `o` and one with a Cyrillic `о`.

@@ -7,6 +7,11 @@ fn is_invisible(c: Char) -> Bool {
     | 0x3000 | 0xfeff
 }
 
+// An editor may show these as the end of a line.
+fn is_line_break(c: Char) -> Bool {
+  Int(c) is 0x000b | 0x000c | 0x000d | 0x0085 | 0x2028 | 0x2029
+}
+
 // Whether a `#` here is at the start of its line, or straight after a space or a tab.
 spec fn may_begin_comment(line: [u8], at: Int) -> Bool {
   at == 0 or (0 < at <= line.size and line[at - 1] is ' ' | '\t')
@@ -23,9 +28,10 @@ spec fn is_statement_of(statement: [u8], line: [u8]) -> Bool {
 spec fn is_misleading(line: Str) -> Bool {
   (line.bytes.find('#') is some(at) and not may_begin_comment(line, at))
     or line.cut('#').0.char_list().any(c => is_invisible(c))
+    or line.char_list().any(c => is_line_break(c))
 }
 
-// `lines` skips one byte order mark at the start of the text.
+// `lines` skips one byte order mark at the start of the text, and drops a CR only before an LF.
 pub fn split(text: Str) -> List<Str> {
   // Nothing but a comment is ever dropped.
   claim if succeeds {
@@ -47,6 +53,10 @@ pub fn split(text: Str) -> List<Str> {
 
 fn complaint_about(line: Str) -> Text? {
   claim (result is not none) == is_misleading(line)
+
+  if line.char_list().first_where(c => is_line_break(c)) is some(c) {
+    return "{code_of(c)} isn't allowed, even in a comment, since only LF or CR LF ends a line"
+  }
 
   (statement, comment) = line.cut('#')
   if statement.char_list().first_where(c => is_invisible(c)) is some(c) {
