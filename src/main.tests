@@ -156,6 +156,11 @@ test "a line break other than LF or CR LF is refused, by its code" with scenario
   expect_mistake("table chest\r\n1 give sword{each("\r", "\r\r\n")}", 2, "U+000D {message}")
 }
 
+test "a weight that's too long is refused for its length" with scenarios {
+  tables = "table chest\n{"1".repeat(5_001)} give sword\n1 give coins\n"
+  expect_mistake(tables, 2, "a number has at most 5,000 digits")
+}
+
 test "a report that can't be written exits with 4" with scenarios {
   with_tool(() => {
     process = start_command("chest.loot")
