@@ -178,3 +178,33 @@ test "a name may have any other character, and is compared byte for byte" {
   script = parse("table t\n1 give {name}\n1 give \u{e9}\n1 give e\u{301}")
   expect script.prizes.map(prize => prize.name) == ["t", name, "\u{e9}", "e\u{301}"]
 }
+
+// A line for each place that takes a long number, where that number has this many digits.
+fn lines_with_number(digits: Size) -> List<Text> {
+  number = "1".pad_start(digits, '0')
+  [
+    "{number} give b",
+    "{number} roll u",
+    "random 0..{number} modulo",
+    "shown a {number}%",
+    "shown a {number[..1]}.{number[1..]}% at first",
+    "shown a {number[..digits - 1]}.{number[digits - 1..]}%",
+    "shown a {number}/2",
+    "shown a 1/{number}",
+  ]
+}
+
+test "a number is refused for its length exactly when it has over 5,000 digits" {
+  tables = "table t\n1 give a\ntable u\n1 give a\ntable v\n1 give a"
+  digits = each(2, 4_999, 5_000, 5_001, 100_000)
+  for line in lines_with_number(digits) {
+    expect complaint("{tables}\n{line}")
+      == if digits <= 5_000 { "accepted" } else { "7: a number has at most 5,000 digits" }
+  }
+}
+
+test "a long word that isn't a number is refused as a short one is" {
+  (before, after) =
+    each(("", " give a"), ("random 0..", " modulo"), ("shown a ", "%"), ("shown a 1/", ""))
+  expect complaint("{before}{"1".repeat(5_001)}x{after}") == complaint("{before}1x{after}")
+}
