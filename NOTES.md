@@ -40,7 +40,8 @@ SPEC.md is a brief, so these were decided here, and the owner may want them othe
 - If a percentile's share is exactly that of the players who ever get the prize, and the horizon is
   below the number of states, the report may give `>` the horizon where the answer is `never`.
 - With a `random` line, the same tables with perfect numbers have to fit the allowance too.
-- Tables that nest more than 1,000 deep are refused as too large, and a number has at most 5,000
-  digits.
+- Tables that nest more than 1,000 deep are refused as too large.
+- A weight, a `random` range or a number in a shown figure has at most 5,000 digits, and the refusal
+  of a longer one says so. Leading zeros count, and so do the digits on both sides of a point.
 - Decimals have six significant digits, or all of a larger whole part. The text report leaves out
   the first table, and cuts an example short after 12 streaks. The JSON has all of both.

@@ -6,5 +6,7 @@ limits src/main.stet
   only src/main may use files
   // Only src/solver hears from Go, so no answer can skip its check.
   only src/solver may use src/solver.Solver
+  // Nat.parse_decimal doesn't say whether a number was malformed or too long.
+  only src/digits may use big.Nat.parse_decimal
 
 foreign src/solver sandboxed

@@ -1,5 +1,6 @@
 // The odds that players are shown, and whether they're true.
 import big { Nat }
+import ./digits
 import ./fraction { Fraction }
 
 // `slack` is how far off the figure may be from rounding alone.
@@ -15,7 +16,7 @@ pub fn parse(text: Str) -> Figure? {
 fn percentage(number: Str) -> Figure? {
   (whole, after_point) = number.cut('.')
   places = after_point else ""
-  units = try Nat.parse_decimal("{whole}{places}")
+  units = try digits.parse("{whole}{places}")
   scale = Nat.from_u64(10).pow(places.size + 2)
   Figure {
     text: "{number}%",
@@ -26,8 +27,8 @@ fn percentage(number: Str) -> Figure? {
 
 fn odds(text: Str) -> Figure? {
   (above, below) = text.cut('/')
-  top = try Nat.parse_decimal(above)
-  bottom = try Nat.parse_decimal(try below)
+  top = try digits.parse(above)
+  bottom = try digits.parse(try below)
   if bottom.is_zero() { return none }
   Figure { text, chance: Fraction(top, bottom), slack: Fraction.of(0) }
 }

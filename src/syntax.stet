@@ -2,6 +2,7 @@
 import big { Nat }
 import graph
 import ./dice { Generator, Reduction }
+import ./digits
 import ./script {
   Avoidance, Basis, Entry, Guarantee, Listing, Prize, PrizeId, Promise, Script, Span, Table,
 }
@@ -30,7 +31,9 @@ pub fn parse(text: Str) -> Script {
   var reader = Reader {}
   for index, statement in statements.split(text) {
     reader.line = index + 1
-    reader.read_statement(statement.words().list())
+    reader.read_statement(statement.words().list()) catch digits.TooMany(_) {
+      fail reader.mistake("a number has at most {digits.max_count.with_commas()} digits")
+    }
   }
 
   reader.finish()
@@ -54,8 +57,8 @@ fn Reader.read_statement(edit self, words: [Str]) {
 fn Reader.read_generator(edit self, words: [Str]) {
   malformed = @mistake("expected `random 0..LARGEST modulo` or `random 0..LARGEST scaled`")
   [_, numbers, method] = words else fail malformed
-  digits = numbers.strip_prefix("0..") else fail malformed
-  largest = Nat.parse_decimal(digits) else fail malformed
+  last = numbers.strip_prefix("0..") else fail malformed
+  largest = digits.parse(last) else fail malformed
   reduction = Reduction.from_name(method) else fail malformed
   if @generator is not none { fail @mistake("there's already a `random` line") }
   @generator = Generator { range: largest.add(Nat.from_u64(1)), reduction }
@@ -76,7 +79,7 @@ fn Reader.read_table(edit self, words: [Str]) {
 fn Reader.read_entry(edit self, words: [Str]) {
   [number, verb, name] =
     words else fail @mistake("expected `WEIGHT give REWARD` or `WEIGHT roll TABLE`")
-  weight = Nat.parse_decimal(number) else fail @mistake("a weight is a whole number, such as 25")
+  weight = digits.parse(number) else fail @mistake("a weight is a whole number, such as 25")
   prize = @read_pick(verb, name)
   @open_table().entries.push(Entry { weight, prize })
 }
