@@ -28,6 +28,9 @@ type Reader {
 }
 
 pub fn parse(text: Str) -> Script {
+  // The text is checked just as it was given, so nothing misleading can be trimmed off first.
+  claim if succeeds { statements.split(text) returned _ }
+
   var reader = Reader {}
   for index, statement in statements.split(text) {
     reader.line = index + 1
