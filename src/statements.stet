@@ -54,17 +54,29 @@ pub fn split(text: Str) -> List<Str> {
 fn complaint_about(line: Str) -> Text? {
   claim (result is not none) == is_misleading(line)
 
-  if line.char_list().first_where(c => is_line_break(c)) is some(c) {
+  if first_char_where(line, c => is_line_break(c)) is some(c) {
     return "{code_of(c)} isn't allowed, even in a comment, since only LF or CR LF ends a line"
   }
 
   (statement, comment) = line.cut('#')
-  if statement.char_list().first_where(c => is_invisible(c)) is some(c) {
+  if first_char_where(statement, c => is_invisible(c)) is some(c) {
     return "{code_of(c)} can't be seen, so it's only allowed in a comment"
   }
 
   if comment is not none and statement.bytes.last() is some(before) and before is not ' ' | '\t' {
     return "a # begins a comment only at the start of a line, or after a space or a tab"
+  }
+
+  none
+}
+
+fn first_char_where(text: Str, is_wanted: fn(Char) -> Bool) -> Char? {
+  claim (result is not none) == text.char_list().any(is_wanted)
+
+  for c in text.chars {
+    invariant text.char_list().any(is_wanted) == _rest.chars.remaining().any(is_wanted)
+
+    if is_wanted(c) { return c }
   }
 
   none
