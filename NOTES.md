@@ -1,19 +1,5 @@
 # Notes
 
-## Open questions
-SPEC.md is a brief, so these were decided here, and the owner may want them otherwise.
-
-- **What do the tables look like?** SPEC.md gives no format, so the command has a small one of its
-  own. An attempt gives exactly one reward, and tables can't call each other in a circle.
-- **How large is the state allowance?** It's 20,000 states, and an option changes it.
-- **Whom does a guarantee cover?** Every player at every moment, and not only a new one.
-- **Which odds are players shown?** The long-run odds, with guarantees counted, unless the file says
-  that they're the odds of a first attempt.
-- **Should time and memory have a limit too?** They have none, so tables that fit the allowance can
-  take minutes, or all of the machine's memory: a guarantee of 20,000 with 32-bit random numbers
-  needs over 9 GB. Even a refusal takes about a megabyte for each table that avoids repeats. A limit
-  would refuse some games that can be solved today.
-
 ## Rules that must always hold
 1. The outcomes from every state add to exactly one.
 2. A reward is called guaranteed only if no possible sequence avoids it past the stated limit.
@@ -27,6 +13,15 @@ SPEC.md is a brief, so these were decided here, and the owner may want them othe
    or leaves its report the same.
 
 ## Other rules
+- The tables have the command's own format, which README.md gives. An attempt gives exactly one
+  reward, and tables can't call each other in a circle.
+- The state allowance is 20,000, and an option changes it.
+- A promise covers every player at every moment, and not only a new one.
+- Shown odds are the long-run odds, with guarantees counted, unless the file says that they're the
+  odds of a first attempt.
+- Time and memory have no limit, since the owner would rather wait than have a solvable game refused.
+- Text that's easy to misread is refused, as README.md lists. If a file has several mistakes, the
+  message gives one of them.
 - A table's counters and history move only when that table is rolled.
 - A table counts as a prize when an attempt rolls it, and not when its rewards come from elsewhere.
 - Avoiding a pick leaves out every entry of the table that names it.

@@ -139,12 +139,20 @@ and with the number of prizes:
 | Exactly half of the players reach a guarantee of 8,000 (a lower `--horizon` shortens this) | 8,003 | 90 s |
 | Guarantees of 200 and 100 in one table | 20,000 | 105 s |
 
+Tables that fit the allowance can use all of the machine's memory: a guarantee of 20,000 with 32-bit
+random numbers needs over 9 GB. Even a refusal takes about a megabyte for each table that avoids
+repeats.
+
 ## What's proved, checked and tested
-The proofs begin with the tables as they were read, and most end with the findings that both reports
-are written from (`audit.run`). src/play.stet says what a player can do, by the tables' rules. They
-cover the runs that finish, and don't rule out a panic or a very long run.
+Apart from the first two, the proofs begin with the tables as they were read, and most end with the
+findings that both reports are written from (`audit.run`). src/play.stet says what a player can do,
+by the tables' rules. They cover the runs that finish, and don't rule out a panic or a very long run.
 
 **Proved:**
+- Splitting the file into statements drops nothing from a line but a comment whose `#` begins the
+  line or follows a space or a tab.
+- That step refuses a file exactly when a line has a misplaced first `#`, an invisible character
+  outside its comment, or a stray line break. Which characters those are is only tested.
 - The outcomes from every state add to exactly one, and each has a chance above 0.
 - A roll gives each pick just the random numbers that land on its slots, for both kinds of
   reduction. Each way that an attempt can go has the product of its rolls' chances, so none that's
@@ -176,7 +184,10 @@ cover the runs that finish, and don't rule out a panic or a very long run.
   code itself.
 
 **Only tested:**
-- Reading the file, including a shown figure and how far it may have been rounded.
+- Reading each statement, including the limit on digits, a shown figure and how far it may have been
+  rounded, and the line and wording of each message.
+- That putting an invisible character or a line break into a good file either gets it refused or
+  changes nothing. Each is tried at every place in a file that has every kind of line.
 - That the equations are the right ones, on merged states too. The long-run odds, the bias, the mean,
   the share who never get a prize, and whether a percentile is `never` all rest on that.
 - That a near tie in a percentile is settled quickly, and that a crash in Go ends with no report.
