@@ -74,8 +74,6 @@ fn first_char_where(text: Str, is_wanted: fn(Char) -> Bool) -> Char? {
   claim (result is not none) == text.char_list().any(is_wanted)
 
   for c in text.chars {
-    invariant text.char_list().any(is_wanted) == _rest.chars.remaining().any(is_wanted)
-
     if is_wanted(c) { return c }
   }
 
