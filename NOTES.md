@@ -1,5 +1,10 @@
 # Notes
 
+## Open questions
+- Should an unreachable prize get a new reason if its written weight is 0, and its climb only raises
+  it while a guarantee is due? The ticket gives none, so it's still "its weight is 0", which is true
+  of every roll that the weights decide. Its climb is listed as UNUSED too.
+
 ## Rules that must always hold
 1. The outcomes from every state add to exactly one.
 2. A reward is called guaranteed only if no possible sequence avoids it past the stated limit.
@@ -11,6 +16,9 @@
    space or a tab.
 8. Putting one of the characters that README.md lists anywhere in a good file either gets it refused
    or leaves its report the same.
+9. A climbing entry's weight never falls on a miss, never passes its limit, and is its written weight
+   whenever its count is below N.
+10. No roll has more slots than its table's ceiling.
 
 ## Other rules
 - The tables have the command's own format, which README.md gives. An attempt gives exactly one
@@ -25,8 +33,14 @@
 - A table's counters and history move only when that table is rolled.
 - A table counts as a prize when an attempt rolls it, and not when its rewards come from elsewhere.
 - Avoiding a pick leaves out every entry of the table that names it.
-- A file is refused if a table could be left with nothing to pick, or if a guarantee counts misses
-  of a name that no table gives or rolls.
+- A file is refused if a table could be left with nothing to pick, going by its written weights, or
+  if a guarantee or a climb counts misses of a name that no table gives or rolls.
+- A raised entry whose written weight is 0 is avoided once it's picked, but an `avoid all` round
+  doesn't wait for it.
+- Of two climbs of one name, or two ceilings, the second is the line at fault.
+- A climb in a table that no player can roll is unused.
+- The ceiling is the reason why a prize is unreachable if it wholly cuts the prize off in any roll
+  that a player can make with no guarantee due. Only the random range comes before it.
 - A name in a `promise` or `shown` line that no table has is reported as an unreachable reward.
 - A table other than the first that nothing rolls is reported as unreachable.
 - A percentage that's exactly half of its last digit from the real odds passes, on either side.
@@ -36,7 +50,9 @@
   below the number of states, the report may give `>` the horizon where the answer is `never`.
 - With a `random` line, the same tables with perfect numbers have to fit the allowance too.
 - Tables that nest more than 1,000 deep are refused as too large.
-- A weight, a `random` range or a number in a shown figure has at most 5,000 digits, and the refusal
-  of a longer one says so. Leading zeros count, and so do the digits on both sides of a point.
+- A weight, a climb's step or maximum, a ceiling, a `random` range or a number in a shown figure has
+  at most 5,000 digits, and the refusal of a longer one says so. Leading zeros count, and so do the
+  digits on both sides of a point.
+- A peak's count of misses is written without commas, as counts of attempts are.
 - Decimals have six significant digits, or all of a larger whole part. The text report leaves out
   the first table, and cuts an example short after 12 streaks. The JSON has all of both.
