@@ -1,6 +1,6 @@
 // The rules of one attempt: how it can go, and what the game remembers afterward.
 import ./dice { Generator }
-import ./lottery { Chance, Lottery, Ticket, weight_for }
+import ./lottery { Chance, Lottery, Ticket, weight_for, weight_of }
 import ./script { Guarantee, PrizeId, Script, Span, Table }
 
 // All that the game keeps about a player between attempts.
@@ -36,7 +36,7 @@ spec fn path_chance(script: Script, memory: Memory, path: [PrizeId], at: Int) ->
     .times(path_chance(script, memory, path, at + 1))
 }
 
-// The first guarantee that's due decides. If none is, the entries that aren't avoided are rolled.
+// The first guarantee that's due decides. If none is, the table's slots are rolled.
 spec fn pick_chance(table: Table, memory: Memory, generator: Generator?, pick: PrizeId) -> Chance {
   due = table.guarantees.find_where(rule => {
     memory.misses.get(rule.counter) is some(misses) and misses >= rule.misses
@@ -46,7 +46,7 @@ spec fn pick_chance(table: Table, memory: Memory, generator: Generator?, pick: P
     return Chance { top: if table.guarantees[at].prize == pick { 1 } else { 0 } }
   }
 
-  dice.chance_of(on_offer(table, memory), generator, pick)
+  dice.chance_of(slots(table, memory), generator, pick)
 }
 
 spec fn on_offer(table: Table, memory: Memory) -> [Ticket<PrizeId>] {
@@ -156,9 +156,32 @@ fn picks(table: Table, memory: Memory, generator: Generator?) -> Lottery<PrizeId
   due = table.guarantees.first_where(rule => memory.misses[rule.counter] >= rule.misses)
   if due is some(rule) { return lottery.certain(rule.prize) }
 
+  dice.roll(slots(table, memory), generator)
+}
+
+// How many of a roll's slots each entry has, if no guarantee is due.
+fn slots(table: Table, memory: Memory) -> List<Ticket<PrizeId>> {
+  claim if table.ceiling is some(ceiling) {
+    dice.are_first_slots(result, on_offer(table, memory), ceiling.value())
+  } else {
+    result == on_offer(table, memory)
+  }
+
+  // No roll has more slots than its table's ceiling.
+  claim if table.ceiling is some(ceiling) { weight_of(result) <= ceiling.value() }
+
+  offered = offer(table, memory)
+  if table.ceiling is some(ceiling) { dice.cut_off(offered, ceiling) } else { offered }
+}
+
+// The entries that aren't avoided.
+fn offer(table: Table, memory: Memory) -> List<Ticket<PrizeId>> {
+  claim result == on_offer(table, memory)
+
   avoided: [PrizeId] = if table.avoidance is some(rule) { memory.avoided[rule.history] } else { [] }
-  offered = table.entries.filter(entry => not avoided.has(entry.prize))
-  dice.roll(offered.map(entry => Ticket { weight: entry.weight, value: entry.prize }), generator)
+  table.entries
+    .filter(entry => not avoided.has(entry.prize))
+    .map(entry => Ticket { weight: entry.weight, value: entry.prize })
 }
 
 // The table that a path rolled at this position.

@@ -101,6 +101,24 @@ test "the random number is reduced to the entries that are left" {
     == "b 1/2, c 1/2"
 }
 
+test "a ceiling keeps the first slots, and leaves a smaller total as it is" {
+  entries = "table t; 2 give a; 3 give b; 5 give c"
+  expect odds_after("{entries}; ceiling 1", "") == "a 1"
+  expect odds_after("{entries}; ceiling 5", "") == "a 2/5, b 3/5"
+  expect odds_after("{entries}; ceiling 6", "") == "a 1/3, b 1/2, c 1/6"
+  expect odds_after("{entries}; ceiling {each(10, 11)}", "") == "a 1/5, b 3/10, c 1/2"
+}
+
+test "a ceiling comes after avoiding, and before the random number" {
+  capped = "table t; ceiling 4; avoid last 1; 3 give a; 3 give b; 3 give c"
+  expect odds_after(capped, "a") == "b 3/4, c 1/4"
+  expect odds_after("random 0..4 modulo; {capped}", "a") == "b 4/5, c 1/5"
+}
+
+test "a guarantee can pick what the ceiling cuts off" {
+  expect odds_after("table t; ceiling 1; 1 give a; 1 give b; after 1 miss give b", "a") == "b 1"
+}
+
 test "tables are refused exactly when they have more states than the allowance" {
   pity = parse("table t; 9 give coins; after 49 misses give sword")
   expect explore(pity, 50).states.size == 50

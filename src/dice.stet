@@ -55,6 +55,30 @@ pub fn roll<T: Copy>(entries: [Ticket<T>], generator: Generator?) -> Lottery<T> 
   lottery.of(shares(entries, limited, slots), limited.range)
 }
 
+// Keeps only the first `ceiling` slots, so the last entries may lose some of theirs, or all.
+pub fn cut_off<T: Copy>(entries: [Ticket<T>], ceiling: Nat) -> List<Ticket<T>> {
+  claim are_first_slots(result, entries, ceiling.value())
+  claim weight_of(result) == min(weight_of(entries), ceiling.value())
+
+  var kept = List<Ticket<T>>(), room = ceiling
+  for entry in entries {
+    weight = if entry.weight.compare(room) < 0 { entry.weight } else { room }
+    room = room.checked_sub(weight) else panic("an entry takes no more than the room that's left")
+    kept.push(Ticket { weight, value: entry.value })
+  }
+
+  kept
+}
+
+// Whether each entry has kept just those of its slots that lie below the ceiling.
+pub spec fn are_first_slots<T>(kept: [Ticket<T>], entries: [Ticket<T>], ceiling: Int) -> Bool {
+  kept.size == entries.size and every at, entry in entries {
+    identical(kept[at].value, entry.value)
+      and kept[at].weight.value()
+        == min(entry.weight.value(), max(ceiling - weight_of(entries[..at]), 0))
+  }
+}
+
 fn total_weight<T>(entries: [Ticket<T>]) -> Nat {
   claim result.value() == weight_of(entries) and result.value() > 0
 

@@ -14,11 +14,12 @@ pub type Reward = a | b | c
 pub type Weight = Int where 0 <= it <= 4
 pub type Misses = Int where 1 <= it <= 3
 pub type Largest = Int where 0 <= it <= 8
+pub type Ceiling = Int where 1 <= it <= 10
 pub type Avoids = nothing | last_one | last_two | all
 
 // A prize of none is the inner table, or c if this is the inner table.
 pub data Pity { misses: Misses, prize: Reward?, other_hit: Reward? }
-pub data Design { weights: [Weight; 3], avoids: Avoids, pities: [Pity?; 2] }
+pub data Design { weights: [Weight; 3], avoids: Avoids, pities: [Pity?; 2], ceiling: Ceiling? }
 pub data Dice { largest: Largest, is_scaled: Bool }
 pub data Sample { top: Design, inner: Design, dice: Dice? }
 
@@ -68,6 +69,7 @@ pub fn Sample.text(self) -> Text {
       text.add("after {pity.misses} misses {of} {pity.pick(table).picked()}\n")
     }
 
+    if @design(table).ceiling is some(total) { text.add("ceiling {total}\n") }
     text.add(match @design(table).avoids {
       :nothing => ""
       :last_one => "avoid last 1\n"
@@ -94,6 +96,7 @@ fn Sample.picks(self, table: Name, past: [Attempt]) -> List<Name> {
     if not avoided.has(name) { slots.grow_by(weight, name) }
   }
 
+  if @design(table).ceiling is some(total) { slots.truncate(total) }
   dice = @dice else return slots
   range = dice.largest + 1
   List.filled_by(

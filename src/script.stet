@@ -13,6 +13,7 @@ pub data Table {
   entries: List<Entry> = [],
   guarantees: List<Guarantee> = [],
   avoidance: Avoidance? = none,
+  ceiling: Nat? = none,  // the most slots that a roll keeps
 }
 
 pub data Entry { weight: Nat, prize: PrizeId }

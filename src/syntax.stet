@@ -51,6 +51,7 @@ fn Reader.read_statement(edit self, words: [Str]) {
     "table" => @read_table(words)
     "after" => @read_guarantee(words)
     "avoid" => @read_avoidance(words)
+    "ceiling" => @read_ceiling(words)
     "promise" => @read_promise(words)
     "shown" => @read_listing(words)
     else => @read_entry(words)
@@ -117,6 +118,13 @@ fn Reader.read_avoidance(edit self, words: [Str]) {
   @histories += 1
 }
 
+fn Reader.read_ceiling(edit self, words: [Str]) {
+  [_, number] = words else fail @mistake("expected `ceiling TOTAL`")
+  total = @read_above_zero(number, "a ceiling")
+  if @open_table().ceiling is not none { fail @mistake("this table already has a `ceiling` line") }
+  @open_table().ceiling = total
+}
+
 // A promise of a prize that no table gives is for the report to expose, so it isn't a mistake here.
 fn Reader.read_promise(edit self, words: [Str]) {
   [_, name, "within", count] = words else fail @mistake("expected `promise NAME within N`")
@@ -140,6 +148,11 @@ fn Reader.read_listing(edit self, words: [Str]) {
 fn Reader.read_count(self, word: Str) -> Int {
   if word.to_int() is some(count) and count >= 1 { return count }
   fail @mistake("expected a whole number from 1 to {Int.max_value()}, and found {word}")
+}
+
+fn Reader.read_above_zero(self, word: Str, what: Str) -> Nat {
+  if digits.parse(word) is some(number) and not number.is_zero() { return number }
+  fail @mistake("{what} is a whole number above 0, such as 25")
 }
 
 fn Reader.read_pick(edit self, verb: Str, name: Str) -> PrizeId {

@@ -86,6 +86,16 @@ test "a table has to keep something to pick while it avoids repeats" {
     == "3: this table already has an `avoid` line"
 }
 
+test "a table may have one ceiling, above 0" {
+  expect parse("table t\nceiling 07\n9 give a").prizes[0].table?.ceiling == Nat.from_u64(7)
+  expect complaint(each("ceiling", "ceiling 1 2")) == "1: expected `ceiling TOTAL`"
+  expect complaint("ceiling 5") == "1: this line has to be below a `table NAME`"
+  expect complaint("table t\nceiling {each("0", "00", "-1", "+1", "1.5", "x")}")
+    == "2: a ceiling is a whole number above 0, such as 25"
+  expect complaint("table t\nceiling 5\n1 give a\nceiling 5")
+    == "4: this table already has a `ceiling` line"
+}
+
 test "a promise may come before the tables" {
   script = parse("promise a within 5\ntable t\n1 give a")
   expect script.start == 1 and script.promises == [Promise { prize: 0, within: 5 }]
@@ -124,6 +134,7 @@ const every_kind_of_line = """
 
     after 2 misses of é or 剣 give 剣\t#rare
     3 give é
+    ceiling 8
     ## common
   promise 剣 within 3
   shown é 7.5% at first
@@ -185,6 +196,7 @@ fn lines_with_number(digits: Size) -> List<Text> {
   [
     "{number} give b",
     "{number} roll u",
+    "ceiling {number}",
     "random 0..{number} modulo",
     "shown a {number}%",
     "shown a {number[..1]}.{number[1..]}% at first",
