@@ -153,14 +153,16 @@ fn picks(table: Table, memory: Memory, generator: Generator?) -> Lottery<PrizeId
     result.gives(pick, pick_chance(table, memory, generator, pick))
   }
 
-  due = table.guarantees.first_where(rule => memory.misses[rule.counter] >= rule.misses)
-  if due is some(rule) { return lottery.certain(rule.prize) }
-
+  if due_guarantee(table, memory) is some(rule) { return lottery.certain(rule.prize) }
   dice.roll(slots(table, memory), generator)
 }
 
+pub fn due_guarantee(table: Table, memory: Memory) -> read Guarantee? {
+  table.guarantees.first_where(rule => memory.misses[rule.counter] >= rule.misses)
+}
+
 // How many of a roll's slots each entry has, if no guarantee is due.
-fn slots(table: Table, memory: Memory) -> List<Ticket<PrizeId>> {
+pub fn slots(table: Table, memory: Memory) -> List<Ticket<PrizeId>> {
   claim if table.ceiling is some(ceiling) {
     dice.are_first_slots(result, on_offer(table, memory), ceiling.value())
   } else {
@@ -175,7 +177,7 @@ fn slots(table: Table, memory: Memory) -> List<Ticket<PrizeId>> {
 }
 
 // The entries that aren't avoided.
-fn offer(table: Table, memory: Memory) -> List<Ticket<PrizeId>> {
+pub fn offer(table: Table, memory: Memory) -> List<Ticket<PrizeId>> {
   claim result == on_offer(table, memory)
 
   avoided: [PrizeId] = if table.avoidance is some(rule) { memory.avoided[rule.history] } else { [] }

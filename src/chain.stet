@@ -6,7 +6,7 @@ import graph
 import ./attempt { Memory, Path }
 import ./lottery { Lottery, Ticket, weight_for, weight_of }
 import ./play { Play, Turn, can_have, has_states }
-import ./script { PrizeId, Script }
+import ./script { PrizeId, Script, Table }
 
 pub type Allowance = Int where 1 <= it <= 10_000_000
 
@@ -19,11 +19,11 @@ pub data Outcome { path: Path, next: Int }
 pub fn Outcome.reward(self) -> PrizeId { @path[@path.size - 1] }
 
 // The states are in order of how soon a player can be in them. For proofs, it also has the script
-// that they came from, and each state's memory and a play that leads to it.
+// that they came from, and a play that leads to each.
 pub type Chain {
   pub readonly states: List<Lottery<Outcome>>,
+  pub readonly memories: List<Memory>,  // for each state
   pub readonly script: ProofOnly<Script>,
-  pub readonly memories: ProofOnly<List<Memory>>,
   pub readonly plays: ProofOnly<List<Play>>,
 }
   claim @states.size > 0 and @memories.size == @states.size
@@ -109,15 +109,22 @@ pub fn explore(script: Script, allowance: Allowance) -> Chain {
     states.push(found.outcomes(script, states.size, paths))
   }
 
-  chain = Chain {
-    states,
-    script: proof_only(script),
-    memories: proof_only(found.memories),
-    plays: found.plays,
-  }
+  chain = Chain { states, memories: found.memories, script: proof_only(script), plays: found.plays }
 
   proof chain.has_just_the_states()
   chain
+}
+
+// The states in which an attempt can roll this table with no guarantee due, so that its weights
+// decide what it picks.
+pub fn Chain.open_rolls(self, id: PrizeId, table: Table) -> List<Int> {
+  var found = List<Int>()
+  for at, state in @states {
+    is_rolled = state.tickets.any(ticket => ticket.value.path.has(id))
+    if is_rolled and attempt.due_guarantee(table, @memories[at]) is none { found.push(at) }
+  }
+
+  found
 }
 
 // The rewards of a shortest sequence of attempts that takes a new player to this state.

@@ -1,10 +1,13 @@
 // Finds the prizes that nobody can get, and why.
+import ./attempt
 import ./chain { Chain }
+import ./lottery { Ticket }
 import ./play { Play, Turn, can_get }
-import ./script { PrizeId, Script }
+import ./script { PrizeId, Script, Table }
 
 pub table Obstacle | reason: Str {
   random_range     | "it needs a random number that the range doesn't have"
+  ceiling          | "the ceiling leaves it no slot"
   not_listed       | "no table gives or rolls it"
   no_table         | "it's only in tables that are unreachable"
   no_weight        | "its weight is 0"
@@ -28,6 +31,9 @@ pub fn obstacle(script: Script, chain: Chain, fair: Chain?, prize: PrizeId) -> O
 
   if is_reachable(chain, prize) { return none }
   if fair is some(states) and is_reachable(states, prize) { return :random_range }
+  for id, owner in script.prizes {
+    if owner.table is some(table) and is_cut_off(chain, id, table, prize) { return :ceiling }
+  }
 
   var found = Obstacle.not_listed
   for id, owner in script.prizes {
@@ -43,6 +49,20 @@ pub fn obstacle(script: Script, chain: Chain, fair: Chain?, prize: PrizeId) -> O
   }
 
   found
+}
+
+// Whether a player can make a roll of this table where the prize has weight, but no slot.
+fn is_cut_off(chain: Chain, id: PrizeId, table: Table, prize: PrizeId) -> Bool {
+  if table.ceiling is none or not table.entries.any(entry => entry.prize == prize) { return false }
+  chain.open_rolls(id, table).any(state => {
+    memory = chain.memories[state]
+    has_weight(attempt.offer(table, memory), prize)
+      and not has_weight(attempt.slots(table, memory), prize)
+  })
+}
+
+fn has_weight(entries: [Ticket<PrizeId>], prize: PrizeId) -> Bool {
+  entries.any(entry => entry.value == prize and not entry.weight.is_zero())
 }
 
 proof fn outcomes_are_what_players_get(chain: Chain, prize: PrizeId) {

@@ -18,6 +18,27 @@ test "each obstacle is named" {
   expect why("table t; 1 give a; after 5 misses of a give b", "b") == :guarantees
 }
 
+test "the ceiling is the reason if it cuts off a prize that has weight" {
+  capped = "table t; ceiling 5; 5 give a"
+  expect why("{capped}; 1 give b", "b") == :ceiling
+  expect why("{capped}; 1 give b; after 5 misses of a give b", "b") == :ceiling
+  expect why("{capped}; 0 give b", "b") == :no_weight
+  expect why("{capped}; 1 roll u; table u; ceiling 1; 1 give a; 1 give b", "u") == :ceiling
+  expect why("{capped}; 1 roll u; table u; ceiling 1; 1 give a; 1 give b", "b") == :no_table
+  expect why("{capped}; 1 give b; avoid last 1", "b") is none
+}
+
+test "the random range comes before the ceiling, and the ceiling before the rest" {
+  range = "random 0..0 modulo; table t"
+  expect why("{range}; 1 roll u; 1 give b; table u; ceiling 1; 1 give a; 1 give b", "b")
+    == :random_range
+  expect why("{range}; ceiling 1; 1 give a; 1 give b", "b") == :ceiling
+  expect why(
+    "table t; 1 roll u; after 5 misses of a give b; table u; ceiling 1; 1 give a; 1 give b",
+    "b",
+  ) == :ceiling
+}
+
 test "a prize can be reached by a guarantee alone, or only once an entry is avoided" {
   expect why("table t; 1 give a; 0 give b; after 50 misses give b", "b") is none
   expect why("random 0..3 modulo; table t; avoid last 1; 9 give a; 1 give b", "b") is none

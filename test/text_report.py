@@ -6,6 +6,7 @@ from itertools import count, groupby
 
 REASONS = {
     "random_range": "it needs a random number that the range doesn't have",
+    "ceiling": "the ceiling leaves it no slot",
     "not_listed": "no table gives or rolls it",
     "no_table": "it's only in tables that are unreachable",
     "no_weight": "its weight is 0",
