@@ -1,11 +1,13 @@
 // The rules of one attempt: how it can go, and what the game remembers afterward.
+import big { Nat }
+import ./climbing
 import ./dice { Generator }
 import ./lottery { Chance, Lottery, Ticket, weight_for, weight_of }
-import ./script { Guarantee, PrizeId, Script, Span, Table }
+import ./script { Climb, Entry, Guarantee, PrizeId, Script, Span, Table }
 
 // All that the game keeps about a player between attempts.
 pub data Memory {
-  misses: List<Int>,             // for each guarantee's counter
+  misses: List<Int>,             // for each guarantee's or climb's counter
   avoided: List<List<PrizeId>>,  // for each table that avoids repeats
 }
 
@@ -58,7 +60,12 @@ spec fn on_offer(table: Table, memory: Memory) -> [Ticket<PrizeId>] {
 
   table.entries
     .filter(entry => not avoided.has(entry.prize))
-    .map(entry => Ticket { weight: entry.weight, value: entry.prize })
+    .map(entry => Ticket { weight: weight_now(table, memory, entry), value: entry.prize })
+}
+
+spec fn weight_now(table: Table, memory: Memory, entry: Entry) -> Nat {
+  climb = table.climbs.first_where(each => each.entry == entry) else return entry.weight
+  climbing.weight(climb, memory.misses.get(climb.counter) else 0)
 }
 
 // The chance that an attempt goes this way.
@@ -176,14 +183,21 @@ pub fn slots(table: Table, memory: Memory) -> List<Ticket<PrizeId>> {
   if table.ceiling is some(ceiling) { dice.cut_off(offered, ceiling) } else { offered }
 }
 
-// The entries that aren't avoided.
+// The entries that aren't avoided, with the weights that they've climbed to.
 pub fn offer(table: Table, memory: Memory) -> List<Ticket<PrizeId>> {
   claim result == on_offer(table, memory)
 
   avoided: [PrizeId] = if table.avoidance is some(rule) { memory.avoided[rule.history] } else { [] }
   table.entries
     .filter(entry => not avoided.has(entry.prize))
-    .map(entry => Ticket { weight: entry.weight, value: entry.prize })
+    .map(entry => Ticket { weight: current_weight(table, memory, entry), value: entry.prize })
+}
+
+fn current_weight(table: Table, memory: Memory, entry: Entry) -> Nat {
+  claim result == weight_now(table, memory, entry)
+
+  climb = table.climbs.first_where(each => each.entry == entry) else return entry.weight
+  climbing.weight(climb, memory.misses[climb.counter])
 }
 
 // The table that a path rolled at this position.
@@ -196,7 +210,8 @@ spec fn misses_after(script: Script, path: [PrizeId], rolls: Int, counter: Int, 
   if not 0 < rolls <= path.size { return was }
   misses = misses_after(script, path, rolls - 1, counter, was)
   table = table_at(script, path, rolls - 1) else return misses
-  counted(table.guarantees, path[rolls..], counter, misses)
+  led_to = path[rolls..]
+  climbed(table.climbs, led_to, counter, counted(table.guarantees, led_to, counter, misses))
 }
 
 // A hit, however far down, starts a guarantee's count again. A miss adds one, until it's due.
@@ -205,6 +220,14 @@ spec fn counted(rules: [Guarantee], led_to: [PrizeId], counter: Int, was: Int) -
   misses = counted(rules[..rules.size - 1], led_to, counter, was)
   if rule.counter != counter { return misses }
   if rule.hits.any(hit => led_to.has(hit)) { 0 } else { max(misses, min(misses + 1, rule.misses)) }
+}
+
+// A climb counts in the same way, whatever decided the roll.
+spec fn climbed(climbs: [Climb], led_to: [PrizeId], counter: Int, was: Int) -> Int {
+  climb = climbs.last() else return was
+  misses = climbed(climbs[..climbs.size - 1], led_to, counter, was)
+  if climb.counter != counter { return misses }
+  if climb.hits.any(hit => led_to.has(hit)) { 0 } else { climbing.next_count(climb, misses) }
 }
 
 // What a history holds after the path's first `rolls` rolls.
@@ -244,6 +267,7 @@ pub fn remember(script: Script, memory: Memory, path: [PrizeId]) -> Memory {
     table = script.prizes[id].table else continue
     led_to = path[at + 1..]
     count_misses(edit next.misses, table.guarantees, led_to)
+    count_climbs(edit next.misses, table.climbs, led_to)
     if table.avoidance is some(rule) {
       note_pick(edit next.avoided[rule.history], rule.span, table, led_to[0])
     }
@@ -281,6 +305,17 @@ fn count_misses(edit counters: List<Int>, rules: [Guarantee], led_to: [PrizeId])
     } else if misses < rule.misses {
       misses += 1
     }
+  }
+}
+
+fn count_climbs(edit counters: List<Int>, climbs: [Climb], led_to: [PrizeId]) {
+  claim counters.size == old counters.size
+    and every at, was in old counters { counters[at] == climbed(climbs, led_to, at, was) }
+
+  for climb in climbs {
+    edit misses = counters[climb.counter]
+    is_hit = led_to.any(prize => climb.hits.has(prize))
+    misses = if is_hit { 0 } else { climbing.count_miss(climb, misses) }
   }
 }
 

@@ -119,6 +119,50 @@ test "a guarantee can pick what the ceiling cuts off" {
   expect odds_after("table t; ceiling 1; 1 give a; 1 give b; after 1 miss give b", "a") == "b 1"
 }
 
+test "a climb adds a step with each miss from the Nth on, and a hit starts it again" {
+  soft = "table t; 1 give gem; 9 give coins; after 2 misses raise gem by 2 up to 6"
+  expect odds_after(soft, "coins") == "gem 1/10, coins 9/10"
+  expect odds_after(soft, "coins coins") == "gem 1/4, coins 3/4"
+  expect odds_after(soft, "coins coins coins") == "gem 5/14, coins 9/14"
+  expect odds_after(soft, "coins ".repeat(each(4, 5, 50))) == "gem 2/5, coins 3/5"
+  expect odds_after(soft, "coins coins coins gem") == "gem 1/10, coins 9/10"
+}
+
+test "a climb's count stops at the first value that gives its limit" {
+  soft = "table t; 1 give gem; 1 give coins; after 2 misses of coins raise gem by 2"
+  expect game("{soft} up to {each(4, 5)}").chain.states.size == 4
+  expect game("{soft} up to 6").chain.states.size == 5
+  expect game("{soft} {each("", "up to 99")}; ceiling 5").chain.states.size == 4
+  expect game("{soft} up to 5; ceiling 99").chain.states.size == 4
+}
+
+test "a climb with no limit is refused, unless something ends the streak" {
+  endless = "table t; 1 give gem; 9 give coins; after 1 miss raise gem by 1"
+  expect explore(parse(endless), 1000) fails :too_many_states
+  expect explore(parse("{endless} up to {"9".repeat(30)}"), 1000) fails :too_many_states
+  expect game("{endless}; after 4 misses give gem").chain.states.size == 5
+}
+
+test "a climb counts the rolls that a guarantee decides, or that avoid its entry" {
+  soft = "table t; 1 give a; 1 give b; 1 give c; after 2 misses of b raise a by 1 up to 9"
+  expect odds_after("{soft}; after 1 miss give d", "a") == "d 1"
+  expect odds_after("{soft}; after 1 miss give d", "a d") == "a 1/2, b 1/4, c 1/4"
+  expect odds_after("{soft}; avoid last 1", "c a") == "b 1/2, c 1/2"
+  expect odds_after("{soft}; avoid last 1", "c a c") == "a 3/4, b 1/4"
+}
+
+test "a raised entry squeezes out the last ones" {
+  soft = "table t; ceiling 6; 1 give a; 1 give b; 4 give c; after 1 miss raise b by 3"
+  expect odds_after(soft, "a") == "a 1/6, b 2/3, c 1/6"
+  expect odds_after(soft, "a a") == "a 1/6, b 5/6"
+}
+
+test "a round of `avoid all` doesn't wait for an entry that's written as 0" {
+  deck = "table t; avoid all; 0 give j; 1 give a; 1 give b; after 1 miss raise j by 2 up to 2"
+  expect odds_after(deck, "a b") == "j 1/2, a 1/4, b 1/4"
+  expect odds_after(deck, "a b j a") == "b 1"
+}
+
 test "tables are refused exactly when they have more states than the allowance" {
   pity = parse("table t; 9 give coins; after 49 misses give sword")
   expect explore(pity, 50).states.size == 50

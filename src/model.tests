@@ -15,11 +15,24 @@ pub type Weight = Int where 0 <= it <= 4
 pub type Misses = Int where 1 <= it <= 3
 pub type Largest = Int where 0 <= it <= 8
 pub type Ceiling = Int where 1 <= it <= 10
+pub type Place = Int where 0 <= it <= 2
+pub type Step = Int where 1 <= it <= 4
 pub type Avoids = nothing | last_one | last_two | all
 
 // A prize of none is the inner table, or c if this is the inner table.
 pub data Pity { misses: Misses, prize: Reward?, other_hit: Reward? }
-pub data Design { weights: [Weight; 3], avoids: Avoids, pities: [Pity?; 2], ceiling: Ceiling? }
+
+// A climb of one of the three entries. Its `up to` is `room` above that entry's weight.
+pub data Rise { entry: Place, misses: Misses, step: Step, room: Step?, other_hit: Reward? }
+
+pub data Design {
+  weights: [Weight; 3],
+  avoids: Avoids,
+  pities: [Pity?; 2],
+  rise: Rise?,
+  ceiling: Ceiling?,
+}
+
 pub data Dice { largest: Largest, is_scaled: Bool }
 pub data Sample { top: Design, inner: Design, dice: Dice? }
 
@@ -53,6 +66,43 @@ fn Pity.hits(self, table: Name) -> List<Name> {
   if @other_hit is some(reward) { [name_of(reward)] } else { [@pick(table)] }
 }
 
+// A climb as it's written.
+data Raise { name: Name, weight: Int, misses: Int, hit: Name, step: Int, max: Int? }
+
+// It's left out if the ceiling would get it refused, and has an `up to` if there's no ceiling.
+fn Sample.climb(self, table: Name) -> Raise? {
+  design = @design(table)
+  rise = try design.rise
+  (name, weight) = @entries(table)[rise.entry]
+  if design.ceiling is some(total) and total <= weight { return none }
+  room = if design.ceiling is none { rise.room else 1 } else { rise.room }
+  Raise {
+    name,
+    weight,
+    misses: rise.misses,
+    hit: rise.other_hit.map(name_of) else name,
+    step: rise.step,
+    max: room.map(more => weight + more),
+  }
+}
+
+// The entries' weights after these rolls of the table.
+fn Sample.weights(self, table: Name, rolls: [Attempt]) -> List<(Name, Int)> {
+  climb = @climb(table) else return @entries(table)
+  var raised = climb.weight, missed = 0
+  for roll in reverse rolls {
+    if roll.has(climb.hit) { break }
+    missed += 1
+    if missed >= climb.misses { raised += climb.step }
+  }
+
+  for limit in [climb.max, @design(table).ceiling] {
+    if limit is some(most) { raised = min(raised, most) }
+  }
+
+  @entries(table).map(((name, weight)) => (name, if name == climb.name { raised } else { weight }))
+}
+
 fn Name.picked(self) -> Text { "{if @is_table { "roll" } else { "give" }} {@name}" }
 
 pub fn Sample.text(self) -> Text {
@@ -63,6 +113,12 @@ pub fn Sample.text(self) -> Text {
 
   for table in Name.all.filter(name => name.is_table) {
     text.add("table {table.name}\n")
+    if @climb(table) is some(climb) {
+      of = if climb.hit == climb.name { "" } else { "of {climb.hit.name}" }
+      up_to = if climb.max is some(most) { "up to {most}" } else { "" }
+      text.add("after {climb.misses} misses {of} raise {climb.name.name} by {climb.step} {up_to}\n")
+    }
+
     for (name, weight) in @entries(table) { text.add("{weight} {name.picked()}\n") }
     for pity in @design(table).pities.filter_map(pity => pity) {
       of = if pity.other_hit is some(reward) { "of {reward.name}" } else { "" }
@@ -92,7 +148,7 @@ fn Sample.picks(self, table: Name, past: [Attempt]) -> List<Name> {
 
   avoided = @avoided(table, rolls.map(roll => roll[0]))
   var slots = List<Name>()
-  for (name, weight) in @entries(table) {
+  for (name, weight) in @weights(table, rolls) {
     if not avoided.has(name) { slots.grow_by(weight, name) }
   }
 

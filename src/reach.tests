@@ -28,6 +28,13 @@ test "the ceiling is the reason if it cuts off a prize that has weight" {
   expect why("{capped}; 1 give b; avoid last 1", "b") is none
 }
 
+test "a climb can reach a prize, unless the ceiling cuts off what it gains" {
+  climb = "table t; 5 give a; 0 give b; after 2 misses raise b by 1 up to 3"
+  expect why("{climb}; ceiling 6", "b") is none
+  expect why("{climb}; ceiling 5", "b") == :ceiling
+  expect why("{climb}; ceiling 5; after 2 misses of b give a", "b") == :no_weight
+}
+
 test "the random range comes before the ceiling, and the ceiling before the rest" {
   range = "random 0..0 modulo; table t"
   expect why("{range}; 1 roll u; 1 give b; table u; ceiling 1; 1 give a; 1 give b", "b")

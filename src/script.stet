@@ -12,6 +12,7 @@ pub data Prize { name: Text, table: Table? = none }
 pub data Table {
   entries: List<Entry> = [],
   guarantees: List<Guarantee> = [],
+  climbs: List<Climb> = [],
   avoidance: Avoidance? = none,
   ceiling: Nat? = none,  // the most slots that a roll keeps
 }
@@ -20,6 +21,18 @@ pub data Entry { weight: Nat, prize: PrizeId }
 
 // Once this many rolls of its table in a row have led to none of `hits`, the table picks `prize`.
 pub data Guarantee { misses: Int, hits: List<PrizeId>, prize: PrizeId, counter: Size }
+
+// Once this many rolls of its table in a row have led to none of `hits`, the entry gains a step of
+// weight, and another with each further miss. Its limit is its `up to` or its table's ceiling,
+// whichever is lower.
+pub data Climb {
+  misses: Int,
+  hits: List<PrizeId>,
+  entry: Entry,
+  step: Nat,
+  limit: Nat?,
+  counter: Size,
+} where misses >= 1 and (limit is not some(most) or most.compare(entry.weight) > 0)
 
 // The table leaves out its last few picks, or all of them until every entry has come up.
 pub data Avoidance { span: Span, history: Size }
@@ -36,7 +49,7 @@ pub data Script {
   prizes: List<Prize>,
   start: PrizeId,         // the table that every attempt rolls
   generator: Generator?,  // none if the random numbers are perfect
-  counters: Size,         // one for each guarantee
+  counters: Size,         // one for each guarantee and climb, in the file's order
   histories: Size,        // one for each table that avoids repeats
   promises: List<Promise>,
   listings: List<Listing>,

@@ -4,7 +4,7 @@ import graph
 import ./dice { Generator, Reduction }
 import ./digits
 import ./script {
-  Avoidance, Basis, Entry, Guarantee, Listing, Prize, PrizeId, Promise, Script, Span, Table,
+  Avoidance, Basis, Climb, Entry, Guarantee, Listing, Prize, PrizeId, Promise, Script, Span, Table,
 }
 import ./shown
 import ./statements { Mistake }
@@ -13,6 +13,18 @@ import ./statements { Mistake }
 data Mention { line: Int, prize: PrizeId, needs: Need }
 type Need = a_table | a_reward | in_a_table
 
+// A climb's entry and its table's ceiling may be further down, so it's also finished at the end.
+data ClimbLine {
+  line: Int,
+  table: PrizeId,
+  misses: Int,
+  hits: List<PrizeId>,
+  prize: PrizeId,
+  step: Nat,
+  max: Nat?,
+  counter: Size,
+}
+
 type Reader {
   line: Int = 0,
   prizes: List<Prize> = [],
@@ -20,6 +32,7 @@ type Reader {
   table_lines: Map<PrizeId, Int> = Map(),
   current_table: PrizeId? = none,
   mentions: List<Mention> = [],
+  climbs: List<ClimbLine> = [],
   generator: Generator? = none,
   counters: Size = 0,
   histories: Size = 0,
@@ -49,7 +62,11 @@ fn Reader.read_statement(edit self, words: [Str]) {
   match first {
     "random" => @read_generator(words)
     "table" => @read_table(words)
-    "after" => @read_guarantee(words)
+    "after" => if find_raise(words) is some(at) {
+      @read_climb(words[..at], words[at..])
+    } else {
+      @read_guarantee(words)
+    }
     "avoid" => @read_avoidance(words)
     "ceiling" => @read_ceiling(words)
     "promise" => @read_promise(words)
@@ -88,21 +105,67 @@ fn Reader.read_entry(edit self, words: [Str]) {
   @open_table().entries.push(Entry { weight, prize })
 }
 
-fn Reader.read_guarantee(edit self, words: [Str]) {
-  malformed = @mistake("expected `after N misses [of NAME or NAME] give REWARD`, or `roll TABLE`")
-  if words.size < 5 or words[2] is not "miss" | "misses" { fail malformed }
+// In an `after` line, names and keywords take turns, so a prize may be named `raise` too.
+fn find_raise(words: [Str]) -> Int? {
+  for at in 3..words.size by 2 {
+    if words[at] == "raise" { return at }
+  }
+
+  none
+}
+
+// Reads `after N misses`, and the names that may follow it as `of A or B`.
+fn Reader.read_misses(edit self, words: [Str], malformed: Mistake) -> (Int, List<PrizeId>) {
+  if words[2] is not "miss" | "misses" { fail malformed }
   misses = @read_count(words[1])
   var hits = List<PrizeId>()
-  for at in 3..words.size - 2 by 2 {
+  for at in 3..words.size by 2 {
     if words.size % 2 == 0 or words[at] != if at == 3 { "of" } else { "or" } { fail malformed }
     hits.push(@mention(words[at + 1], :in_a_table))
   }
 
+  (misses, hits)
+}
+
+fn Reader.read_guarantee(edit self, words: [Str]) {
+  malformed = @mistake("expected `after N misses [of NAME or NAME] give REWARD`, or `roll TABLE`")
+  if words.size < 5 { fail malformed }
+  (misses, hits) = @read_misses(words[..words.size - 2], malformed)
   prize = @read_pick(words[words.size - 2], words[words.size - 1])
-  if hits.is_empty() { hits.push(prize) }
-  guarantee = Guarantee { misses, hits, prize, counter: @counters }
+  guarantee = Guarantee { misses, hits: hits_or(hits, prize), prize, counter: @counters }
   @open_table().guarantees.push(guarantee)
   @counters += 1
+}
+
+fn Reader.read_climb(edit self, condition: [Str], action: [Str]) {
+  malformed = @mistake("expected `after N misses [of NAME or NAME] raise NAME by STEP [up to MAX]`")
+  (misses, hits) = @read_misses(condition, malformed)
+  max: Nat? = match action {
+    [_, _, "by", _] => none
+    [_, _, "by", _, "up", "to", number] =>
+      digits.parse(number) else fail @mistake("a maximum is a whole number, such as 25")
+    else => fail malformed
+  }
+
+  prize = @prize_named(action[1])
+  climb = ClimbLine {
+    line: @line,
+    table: @open_table_id(),
+    misses,
+    hits: hits_or(hits, prize),
+    prize,
+    step: @read_above_zero(action[3], "a step"),
+    max,
+    counter: @counters,
+  }
+
+  @climbs.push(climb)
+  @counters += 1
+}
+
+// A line that names no hits counts its own prize.
+fn hits_or(named: [PrizeId], prize: PrizeId) -> List<PrizeId> {
+  if named.is_empty() { [prize] } else { copy named }
 }
 
 fn Reader.read_avoidance(edit self, words: [Str]) {
@@ -164,9 +227,12 @@ fn Reader.read_pick(edit self, verb: Str, name: Str) -> PrizeId {
 }
 
 // The table that the current line belongs to.
+fn Reader.open_table_id(self) -> PrizeId {
+  @current_table else fail @mistake("this line has to be below a `table NAME`")
+}
+
 fn Reader.open_table(self) -> edit Table fails Mistake {
-  id = @current_table else fail @mistake("this line has to be below a `table NAME`")
-  @prizes[id].table else panic("the current table is defined")
+  @prizes[@open_table_id()].table else panic("the current table is defined")
 }
 
 fn Reader.mention(edit self, name: Str, needs: Need) -> PrizeId {
@@ -187,12 +253,13 @@ fn Reader.prize_named(edit self, name: Str) -> PrizeId {
   id
 }
 
-fn Reader.finish(self) -> Script {
+fn Reader.finish(edit self) -> Script {
   start = @table_lines.keys().first() else fail Mistake { line: 1, message: "there's no table" }
   picked = Set.of(@mentions.filter(each => each.needs is not :in_a_table).map(each => each.prize))
   for mention in @mentions { @check_mention(mention, picked) }
   for id, line in @table_lines { check_table(@prizes[id], line) }
   @check_for_circles()
+  for climb in @climbs { add_climb(edit @prizes, climb) }
   Script {
     prizes: @prizes,
     start,
@@ -230,6 +297,32 @@ fn check_table(prize: Prize, line: Int) {
       message: "the table {prize.name} would have nothing left to pick after avoiding its last {count}",
     }
   }
+}
+
+fn add_climb(edit prizes: [Prize], written: ClimbLine) {
+  ClimbLine { line, misses, hits, prize, step, max, counter, .. } = written
+  name = prizes[prize].name
+  edit table = prizes[written.table].table else panic("a climb is below a table")
+  [entry] = table.entries.filter(each => each.prize == prize)
+    else fail Mistake { line, message: "exactly one entry of this table has to name {name}" }
+  if table.climbs.any(other => other.entry.prize == prize) {
+    fail Mistake { line, message: "this table already has a climb of {name}" }
+  }
+
+  limit = lower_limit(max, table.ceiling)
+  if limit is some(most) and most.compare(entry.weight) <= 0 {
+    what = if limit == max { "the maximum" } else { "the ceiling" }
+    fail Mistake { line, message: "{what} has to be above {name}'s weight of {entry.weight}" }
+  }
+
+  table.climbs.push(Climb { misses, hits, entry, step, limit, counter })
+}
+
+// None is no limit.
+fn lower_limit(a: Nat?, b: Nat?) -> Nat? {
+  first = a else return b
+  second = b else return a
+  if first.compare(second) <= 0 { a } else { b }
 }
 
 fn Reader.check_for_circles(self) {

@@ -77,6 +77,79 @@ test "a malformed guarantee is refused" {
     == "1: tables call each other in a circle: t -> t"
 }
 
+test "a climb may come before its entry and its ceiling" {
+  script = parse("table t\nafter 3 misses raise a by 2 up to 9\n0 give a\n1 give b\nceiling 7")
+  (step, limit) = (Nat.from_u64(2), Nat.from_u64(7))
+  expect script.prizes[0].table?.climbs
+    == [Climb { misses: 3, hits: [1], entry: entry(0, 1), step, limit, counter: 0 }]
+}
+
+test "a prize may have the name of any keyword" {
+  name = each("raise", "by", "up", "to", "of", "or", "ceiling")
+  rule = "table t\n1 give a\n1 give {name}\nafter 2 misses of {name} or {name}"
+  expect parse("{rule} give {name}").prizes[0].table?.guarantees
+    == [Guarantee { misses: 2, hits: [2, 2], prize: 2, counter: 0 }]
+  expect parse("{rule} raise {name} by 1").prizes[0].table?.climbs == [
+    Climb {
+      misses: 2,
+      hits: [2, 2],
+      entry: entry(1, 2),
+      step: Nat.from_u64(1),
+      limit: none,
+      counter: 0,
+    },
+  ]
+}
+
+test "a malformed climb is refused" {
+  rest = each(
+    "tries raise a by 1",
+    "misses raise",
+    "misses raise a",
+    "misses raise a to 1",
+    "misses raise a by 1 up 5",
+    "misses raise a by 1 up to 5 more",
+    "misses or b raise a by 1",
+  )
+
+  expect complaint("after 2 {rest}")
+    == "1: expected `after N misses [of NAME or NAME] raise NAME by STEP [up to MAX]`"
+  expect complaint("after 2 misses raise a by 1") == "1: this line has to be below a `table NAME`"
+  expect complaint("table t\nafter 0 misses raise a by 1")
+    == "2: expected a whole number from 1 to 9223372036854775807, and found 0"
+  expect complaint("table t\nafter 2 misses raise a by {each("0", "-1", "+1", "0.5")}")
+    == "2: a step is a whole number above 0, such as 25"
+  expect complaint("table t\nafter 2 misses raise a by 1 up to {each("-1", "+9", "5%")}")
+    == "2: a maximum is a whole number, such as 25"
+  expect complaint("table t\n1 give a\nafter 2 misses of b raise a by 1")
+    == "3: no table gives or rolls b"
+}
+
+test "a climb is refused at its own line unless one entry of its table has the name" {
+  climb = "table t\nafter 2 misses raise a by 1"
+  rest = each("", "1 give a\n0 give a", "after 1 miss give a", "table u\n1 give a")
+  expect complaint("{climb}\n1 give b\n{rest}")
+    == "2: exactly one entry of this table has to name a"
+}
+
+test "a table has one climb of a name, whose limits are above its weight" {
+  climb = "table t\nafter 2 misses raise a by 1"
+  expect complaint("{climb}\n5 give a\nafter 3 misses raise a by 2")
+    == "4: this table already has a climb of a"
+  expect complaint("{climb} up to {each(0, 5)}\n5 give a\n{each("", "ceiling 6")}")
+    == "2: the maximum has to be above a's weight of 5"
+  expect complaint("{climb} {each("", "up to 6")}\n5 give a\nceiling {each(4, 5)}")
+    == "2: the ceiling has to be above a's weight of 5"
+  expect complaint("{climb} up to 6\n5 give a\nceiling 6") == "accepted"
+}
+
+test "a climb doesn't give a table something to pick" {
+  climb = "table t\n0 give a\nafter 1 miss raise a by 1"
+  expect complaint(climb) == "1: the table t needs an entry with a weight above 0"
+  expect complaint("{climb}\n1 give b\navoid last 1")
+    == "1: the table t would have nothing left to pick after avoiding its last 1"
+}
+
 test "a table has to keep something to pick while it avoids repeats" {
   expect complaint("table t\navoid last 1\n1 give a\n1 give b") == "accepted"
   expect complaint("table t\navoid last 1\n1 give a\n{each("1 give a", "0 give b")}")
@@ -134,6 +207,7 @@ const every_kind_of_line = """
 
     after 2 misses of é or 剣 give 剣\t#rare
     3 give é
+    after 1 miss raise é by 2 up to 6
     ceiling 8
     ## common
   promise 剣 within 3
@@ -197,6 +271,8 @@ fn lines_with_number(digits: Size) -> List<Text> {
     "{number} give b",
     "{number} roll u",
     "ceiling {number}",
+    "after 1 miss raise a by {number}",
+    "after 1 miss raise a by 1 up to {"2".pad_start(digits, '0')}",
     "random 0..{number} modulo",
     "shown a {number}%",
     "shown a {number[..1]}.{number[1..]}% at first",
