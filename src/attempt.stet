@@ -155,7 +155,8 @@ fn follow(script: Script, memory: Memory, path: [PrizeId], edit room: Int) -> Lo
   lottery.certain(copy path)
 }
 
-fn picks(table: Table, memory: Memory, generator: Generator?) -> Lottery<PrizeId> {
+// What a roll of this table may pick.
+pub fn picks(table: Table, memory: Memory, generator: Generator?) -> Lottery<PrizeId> {
   claim every pick: PrizeId {
     result.gives(pick, pick_chance(table, memory, generator, pick))
   }
