@@ -4,6 +4,7 @@ import ./drought { DryRun }
 import ./fraction { Fraction }
 import ./merging
 import ./odds { Wait }
+import ./peaks { ClimbCheck }
 import ./percentiles { Horizon, Percentile, are_percentiles }
 import ./play { can_get, can_go_without, has_states }
 import ./reach { Obstacle }
@@ -14,6 +15,7 @@ import ./track { Track }
 pub data Audit {
   states: Size,
   prizes: List<PrizeOdds>,  // in the order of `Script.prizes`
+  climbs: List<ClimbCheck>,
   unreachable: List<Unreachable>,
   promises: List<PromiseCheck>,
   listings: List<ListingCheck>,
@@ -93,6 +95,7 @@ pub fn run(script: Script, allowance: Allowance, horizon: Horizon) -> Audit {
   Audit {
     states: states.states.size,
     prizes,
+    climbs: peaks.find(script, states),
     unreachable,
     promises: script.promises.map(promise => check_promise(states, promise)),
     listings: script.listings.map(listing => check_listing(listing, prizes[listing.prize])),
@@ -178,6 +181,7 @@ fn check_listing(listing: Listing, prize: PrizeOdds) -> ListingCheck {
 
 pub spec fn Audit.is_clean(self) -> Bool {
   @unreachable.is_empty()
+    and (every check in @climbs { check.peak is not none })
     and (every check in @promises { check.counterexample is none })
     and every check in @listings { check.agreement is :exact | :rounded }
 }
@@ -185,6 +189,7 @@ pub spec fn Audit.is_clean(self) -> Bool {
 // How many things the designers should look at.
 pub fn Audit.problems(self) -> Int {
   @unreachable.size
+    + @climbs.count(check => check.peak is none)
     + @promises.count(check => check.counterexample is not none)
     + @listings.count(check => not check.agreement.is_true)
 }

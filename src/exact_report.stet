@@ -2,6 +2,7 @@
 // fraction in a string, such as "3/500".
 import json { Json }
 import ./audit { Audit, ListingCheck, PrizeOdds, PromiseCheck }
+import ./peaks { ClimbCheck }
 import ./percentiles { Percentile, Rank }
 import ./reach { Obstacle }
 import ./script { Basis, PrizeId, Script }
@@ -11,6 +12,7 @@ data Document {
   states: Int,
   problems: Int,
   prizes: List<Prize>,
+  climbs: List<Climb>?,  // left out if the file has none
   unreachable: List<Unreachable>,
   promises: List<Promise>,
   shown: List<Listed>,
@@ -33,6 +35,9 @@ data Prize {
 // It has neither count if that share of players never gets the prize.
 data Waited { percent: Int, attempts: Int? = none, more_than: Int? = none }
 
+// It has no peak or count if it's unused.
+data Climb { name: Text, table: Text, peak: Text?, misses: Int? }
+
 data Unreachable { name: Text, obstacle: Obstacle }
 data Promise { name: Text, within: Int, is_guaranteed: Bool, counterexample: Rewards? }
 data Rewards { before: List<Text>, misses: List<Text>, repeating: List<Text> }
@@ -43,6 +48,11 @@ pub fn text(script: Script, audit: Audit) -> Text {
     states: audit.states,
     problems: audit.problems(),
     prizes: List.filled_by(audit.prizes.size, id => prize(script, id, audit.prizes[id])),
+    climbs: if audit.climbs.is_empty() {
+      none
+    } else {
+      audit.climbs.map(check => climb(script, check))
+    },
     unreachable: audit.unreachable.map(lost => {
       Unreachable { name: script.prizes[lost.prize].name, obstacle: lost.obstacle }
     }),
@@ -72,6 +82,15 @@ fn waited(percent: Int, wait: Percentile) -> Waited {
     :attempts(attempts) => Waited { percent, attempts }
     :more_than(more_than) => Waited { percent, more_than }
     :not_ever => Waited { percent }
+  }
+}
+
+fn climb(script: Script, check: ClimbCheck) -> Climb {
+  Climb {
+    name: script.prizes[check.climb.entry.prize].name,
+    table: script.prizes[check.table].name,
+    peak: check.peak.map(peak => "{peak.chance}"),
+    misses: check.peak?.misses,
   }
 }
 

@@ -73,7 +73,8 @@ fn run(options: Options) -> Exit {
       and every prize in 0..tables.prizes.size { can_get(tables, prize) }
   }
 
-  // Wrong shown odds fail it too, and it finds no problem that the findings don't list.
+  // Wrong shown odds and unused climbs fail it too, and it finds no problem that the findings don't
+  // list.
   claim if succeeds {
     last audit.run returned found
       and result == if found.is_clean() { :success } else { :problems_found }

@@ -197,3 +197,244 @@ test "without an exact answer from the solver, there's no report" with scenarios
     expect run_command("chest.loot") == refusal(4, "the solver gave no exact answer")
   })
 }
+
+// The file gets just this result, as standard input.
+fn expect_result(tables: Str, options: Str, result: CommandResult) {
+  with_tool(() => { expect run_command("- {options}", input: tables) == result })
+}
+
+test "a climb alone can keep a promise" with scenarios {
+  tables = """
+    table wish
+      ceiling 10000
+      60 give phoenix
+      9940 give dust
+      after 73 misses raise phoenix by 600
+
+    promise phoenix within 90
+    shown phoenix 0.6% at first
+    shown phoenix 1.6%
+    """
+
+  report = """
+    Solved 90 states. A figure with ~ is rounded, and the rest are exact.
+
+    ODDS     first attempt   long run
+    phoenix           0.6%  ~1.60521%
+    dust             99.4%  ~98.3948%
+
+    ATTEMPTS NEEDED      mean  50% by  90% by  99% by     worst
+    phoenix          ~62.2973      76      80      83        90
+    dust             ~1.00604       1       1       1  no limit
+
+    CLIMBS
+    phoenix in wish: peaks at 100% after 89 misses
+
+    PROMISES
+    phoenix within 90: guaranteed
+
+    SHOWN TO PLAYERS
+    phoenix 0.6% at first: exact
+    phoenix 1.6%: right when rounded, and it's really ~1.60521% (up ~0.325324%)
+
+    0 problems found.
+
+    """
+
+  expect_result(tables, "", CommandResult { stdout: report })
+}
+
+test "climbs work beside a guarantee, and in an inner table" with scenarios {
+  tables = """
+    table wish
+      5 roll legendary
+      15 give gem
+      80 give dust
+      ceiling 100
+      after 7 misses roll legendary
+      after 4 misses raise legendary by 20
+      after 2 misses of gem or legendary raise gem by 50 up to 90
+
+    table legendary
+      1 give phoenix
+      3 give golem
+      after 1 miss raise phoenix by 2 up to 4
+
+    promise legendary within 8
+    """
+
+  report = """
+    Solved 72 states. A figure with ~ is rounded, and the rest are exact.
+
+    ODDS               first attempt   long run
+    legendary (table)             5%  ~17.8928%
+    gem                          15%  ~26.9787%
+    dust                         80%  ~55.1285%
+    phoenix                    1.25%  ~7.43597%
+    golem                      3.75%  ~10.4568%
+
+    ATTEMPTS NEEDED        mean  50% by  90% by  99% by     worst
+    legendary (table)  ~5.58884       6       8       8         8
+    gem                ~3.05035       3       4       8  no limit
+    dust               ~1.25019       1       2       3  no limit
+    phoenix            ~13.4481      12      24      39  no limit
+    golem              ~7.45179       6      13      23  no limit
+
+    CLIMBS
+    legendary in wish: peaks at 65% after 6 misses
+    gem in wish: peaks at 90% after 3 misses
+    phoenix in legendary: peaks at ~57.1429% after 2 misses
+
+    PROMISES
+    legendary within 8: guaranteed
+
+    0 problems found.
+
+    """
+
+  expect_result(tables, "", CommandResult { stdout: report })
+}
+
+test "a climb from 0 is counted with the bias, and without it" with scenarios {
+  tables = """
+    random 0..7 modulo
+
+    table boss
+      after 2 misses raise mount by 3 up to 9
+      0 give mount
+      3 give coins
+
+    promise mount within 5
+    promise mount within 4
+    """
+
+  report = """
+    Solved 5 states. A figure with ~ is rounded, and the rest are exact.
+
+    ODDS   first attempt   long run  without bias            bias
+    mount             0%  ~28.8288%     ~26.8657%    up ~7.30731%
+    coins           100%  ~71.1712%     ~73.1343%  down ~2.68432%
+
+    ATTEMPTS NEEDED     mean  50% by  90% by  99% by  worst
+    mount            3.46875       3       4       5      5
+    coins                  1       1       1       1      2
+
+    CLIMBS
+    mount in boss: peaks at 100% after 4 misses
+
+    PROMISES
+    mount within 5: guaranteed
+    mount within 4: BROKEN, since it can take 5 attempts
+      A new player can get coins x4.
+
+    1 problem found.
+
+    """
+
+  expect_result(tables, "", CommandResult { exit_code: 1, stdout: report })
+}
+
+test "an unused climb and a prize past the ceiling are problems" with scenarios {
+  tables = """
+    table chest
+      after 3 misses give crown
+      after 3 misses raise crown by 2
+      1 give crown
+      9 give coins
+      5 give egg
+      ceiling 10
+    """
+
+  report = """
+    Solved 4 states. A figure with ~ is rounded, and the rest are exact.
+
+    ODDS   first attempt   long run
+    crown            10%  ~29.0782%
+    coins            90%  ~70.9218%
+    egg               0%         0%
+
+    ATTEMPTS NEEDED      mean  50% by  90% by  99% by     worst
+    crown               3.439       4       4       4         4
+    coins            ~1.11111       1       1       2  no limit
+    egg                 never   never   never   never  no limit
+
+    CLIMBS
+    crown in chest: UNUSED, since no player can draw it while it's raised
+
+    UNREACHABLE
+    egg: the ceiling leaves it no slot
+
+    2 problems found.
+
+    """
+
+  expect_result(tables, "", CommandResult { exit_code: 1, stdout: report })
+}
+
+test "--json has the climbs after the prizes" with scenarios {
+  tables = """
+    table deck
+      avoid all
+      0 give joker
+      1 give red
+      1 give black
+      after 2 misses raise joker by 1 up to 2
+    """
+
+  expected = [
+    `{"states":15,"problems":0,"prizes":[{"name":"deck","is_table":true,"first_attempt":"1",`,
+    `"long_run":"1","ever":"1","mean_attempts":"1","percentiles":[{"percent":50,"attempts":1},`,
+    `{"percent":90,"attempts":1},{"percent":99,"attempts":1}],"worst_attempts":1},`,
+    `{"name":"joker","is_table":false,"first_attempt":"0","long_run":"25/99","ever":"1",`,
+    `"mean_attempts":"61/15","percentiles":[{"percent":50,"attempts":4},{"percent":90,`,
+    `"attempts":6},{"percent":99,"attempts":8}]},`,
+    `{"name":"red","is_table":false,"first_attempt":"1/2","long_run":"37/99","ever":"1",`,
+    `"mean_attempts":"3/2","percentiles":[{"percent":50,"attempts":1},{"percent":90,`,
+    `"attempts":2},{"percent":99,"attempts":2}],"worst_attempts":5},`,
+    `{"name":"black","is_table":false,"first_attempt":"1/2","long_run":"37/99","ever":"1",`,
+    `"mean_attempts":"3/2","percentiles":[{"percent":50,"attempts":1},{"percent":90,`,
+    `"attempts":2},{"percent":99,"attempts":2}],"worst_attempts":5}],`,
+    `"climbs":[{"name":"joker","table":"deck","peak":"2/3","misses":3}],"unreachable":[],`,
+    `"promises":[],"shown":[]}`,
+  ].join("")
+
+  expect_result(tables, "--json", CommandResult { stdout: "{expected}\n" })
+}
+
+test "--json has no peak for an unused climb, and names the ceiling" with scenarios {
+  tables = "table t\nceiling 2\n2 give a\n1 give b\nafter 1 miss raise b by 1"
+  with_tool(() => {
+    expect run_command("- --json", input: tables).stdout.contains(
+      `"climbs":[{"name":"b","table":"t"}],"unreachable":[{"name":"b","obstacle":"ceiling"}]`
+    )
+  })
+}
+
+test "an unused climb alone exits with 1" with scenarios {
+  tables = "table t\n1 give a\nafter 1 miss raise a by 1"
+  with_tool(() => {
+    result = run_command("-", input: tables)
+    expect result.exit_code == 1 and result.stdout.ends_with("\n1 problem found.\n")
+  })
+}
+
+test "a climb that never ends exits with 3" with scenarios {
+  expect_result(
+    "table boss\n  1 give mount\n  99 give coins\n  after 1 miss raise mount by 1\n",
+    "--max-states 500",
+    refusal(3, "the tables have more than 500 states; --max-states allows more"),
+  )
+}
+
+test "a climb that doesn't fit its entry is refused" with scenarios {
+  expect_mistake(
+    "table chest\n  1 give gem\n  8 give coins\n  after 2 misses raise gem by 1 up to 5\n  1 give gem\n",
+    4,
+    "exactly one entry of this table has to name gem",
+  )
+  expect_mistake(
+    "table chest\n  5 give gem\n  after 2 misses raise gem by 1 up to 5\n  95 give coins\n",
+    3,
+    "the maximum has to be above gem's weight of 5",
+  )
+}

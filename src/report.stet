@@ -5,6 +5,7 @@ import ./drought { DryRun }
 import ./figures { change, decimal, percent }
 import ./fraction { Fraction }
 import ./odds { Wait }
+import ./peaks { ClimbCheck }
 import ./percentiles { Percentile, Rank }
 import ./script { PrizeId, Script }
 
@@ -16,6 +17,7 @@ pub fn text(script: Script, audit: Audit) -> Text {
     "Solved {audit.states.with_noun("state", "states")}. A figure with ~ is rounded, and the rest are exact.\n",
     chances(script, audit),
     waits(script, audit),
+    section("CLIMBS", audit.climbs.map(check => climb(script, check))),
     unreachable(script, audit),
     promises(script, audit),
     section("SHOWN TO PLAYERS", audit.listings.map(check => comparison(script, check))),
@@ -88,6 +90,13 @@ fn worst(wait: Int?) -> Text {
 
 fn section(heading: Str, items: [Text]) -> Text {
   if items.is_empty() { "" } else { "{heading}\n{items.join("\n")}\n" }
+}
+
+fn climb(script: Script, check: ClimbCheck) -> Text {
+  entry = "{script.prizes[check.climb.entry.prize].name} in {script.prizes[check.table].name}"
+  peak = check.peak else return "{entry}: UNUSED, since no player can draw it while it's raised"
+  noun = if peak.misses == 1 { "miss" } else { "misses" }
+  "{entry}: peaks at {percent(peak.chance)} after {peak.misses} {noun}"
 }
 
 fn unreachable(script: Script, audit: Audit) -> Text {

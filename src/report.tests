@@ -52,6 +52,14 @@ test "the bias is the change from perfect random numbers" {
     """)
 }
 
+test "a peak's count is one miss, or a plain number of misses" {
+  entries = "table t; 1 give gem; 1 give coins"
+  expect report_on("{entries}; after 1 miss raise gem by 2 up to 3")
+    .contains("\nCLIMBS\ngem in t: peaks at 75% after 1 miss\n")
+  expect report_on("{entries}; after 1000 misses raise gem by 2 up to 3")
+    .contains("\nCLIMBS\ngem in t: peaks at 75% after 1000 misses\n")
+}
+
 test "an unreachable reward is a problem" {
   expect report_on("table t; 1 give a; 0 give b")
     .ends_with("\nUNREACHABLE\nb: its weight is 0\n\n1 problem found.\n")
