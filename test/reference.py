@@ -21,6 +21,7 @@ REWARDS = ["a", "b", "c", "d"]
 MAX_STATES = 24  # The reference is too slow for more. test/largest.sh has the large games.
 HORIZON = 40
 VERDICTS = {"guaranteed", "broken", "exact", "rounded", "overstated", "understated", "exit 0", "exit 1"}
+CLIMB_VERDICTS = {"peak", "unused", "ceiling", "random_range"}
 
 
 def random_table(rng, below):
@@ -35,7 +36,19 @@ def random_table(rng, below):
         hits = rng.choice([[prize], [prize], rng.sample(sorted(choices), min(2, len(choices)))[:rng.randint(1, 2)]])
         guarantees.append((rng.randint(1, 4), hits, prize))
     avoid = rng.choice([0, 0, "all", rng.randrange(len(choices))])
-    return {"entries": entries, "guarantees": guarantees, "avoid": avoid, "choices": choices}
+    return {"entries": entries, "guarantees": guarantees, "avoid": avoid, "choices": choices, "climbs": [], "ceiling": None}
+
+
+def add_climbs(rng, table):
+    """A climb is (misses, hits, prize, step, maximum or None)."""
+    names = [name for _, name in table["entries"]]
+    ceiling = table["ceiling"] = rng.choice([None, rng.randint(1, sum(weight for weight, _ in table["entries"]) + 2)])
+    able = [(w, name) for w, name in table["entries"] if names.count(name) == 1 and (not ceiling or w < ceiling)]
+    for weight, prize in rng.sample(able, min(len(able), rng.choice([0, 1, 1, 2]))):
+        hits = rng.choice([[prize], rng.sample(names, rng.randint(1, 2))])
+        maximum = rng.choice([None, weight + rng.randint(1, 8)])
+        table["climbs"].append((rng.randint(1, 3), hits, prize, rng.randint(1, 5), maximum))
+    table["climbs_first"] = rng.random() < 0.5
 
 
 def write(tables, dice):
@@ -45,11 +58,46 @@ def write(tables, dice):
     lines = [f"random 0..{dice[0] - 1} {dice[1]}"] if dice else []
     for name, table in tables.items():
         lines.append(f"table {name}")
-        lines += [f"{weight} {pick(prize)}" for weight, prize in table["entries"]]
+        entries = [f"{weight} {pick(prize)}" for weight, prize in table["entries"]]
+        climbs = [
+            f"after {n} misses {'of ' + ' or '.join(hits) if hits != [prize] else ''} raise {prize} by {step}"
+            + (f" up to {maximum}" if maximum else "") for n, hits, prize, step, maximum in table["climbs"]]
+        climbs += [f"ceiling {table['ceiling']}"] if table["ceiling"] else []
+        lines += climbs + entries if table.get("climbs_first") else entries + climbs
         lines += [f"after {n} misses of {' or '.join(hits)} {pick(prize)}" for n, hits, prize in table["guarantees"]]
         if table["avoid"]:
             lines.append("avoid all" if table["avoid"] == "all" else f"avoid last {table['avoid']}")
     return "\n".join(lines)
+
+
+def climbed(table, climb, count):
+    """Returns the entry's weight at this count, and whether that's its limit."""
+    n, _, prize, step, maximum = climb
+    [weight] = [weight for weight, name in table["entries"] if name == prize]
+    limits = [limit for limit in (maximum, table["ceiling"]) if limit]
+    if count >= n:
+        weight = min([weight + step * (count - n + 1), *limits])
+    return weight, weight in limits
+
+
+def due(table, memory):
+    return [prize for (n, _, prize), count in zip(table["guarantees"], memory[0]) if count >= n][:1]
+
+
+def all_slots(table, memory):
+    """The name in each slot, before the ceiling."""
+    _, avoided, counts = memory
+    raised = {climb[2]: climbed(table, climb, count)[0] for climb, count in zip(table["climbs"], counts)}
+    return [prize for weight, prize in table["entries"] if prize not in avoided for _ in range(raised.get(prize, weight))]
+
+
+def draws(table, dice, memory):
+    """The name that each equally likely number picks, if no guarantee is due."""
+    slots = all_slots(table, memory)[:table["ceiling"]]
+    if not dice:
+        return slots
+    size, method = dice
+    return [slots[n % len(slots) if method == "modulo" else n * len(slots) // size] for n in range(size)]
 
 
 def roll(tables, dice, name, memory):
@@ -58,13 +106,8 @@ def roll(tables, dice, name, memory):
         yield Fraction(1), [name], memory
         return
     table = tables[name]
-    misses, avoided = memory[name]
-    picks = [prize for (n, _, prize), count in zip(table["guarantees"], misses) if count >= n][:1]
-    if not picks:
-        picks = slots = [prize for weight, prize in table["entries"] if prize not in avoided for _ in range(weight)]
-        if dice:
-            size, method = dice
-            picks = [slots[n % len(slots) if method == "modulo" else n * len(slots) // size] for n in range(size)]
+    misses, avoided, counts = memory[name]
+    picks = due(table, memory[name]) or draws(table, dice, memory[name])
     for pick, count in Counter(picks).items():
         if table["avoid"] == "all":
             now_avoided = () if table["choices"] <= {*avoided, pick} else tuple(sorted({*avoided, pick}))
@@ -74,11 +117,16 @@ def roll(tables, dice, name, memory):
             now_misses = tuple(
                 0 if set(hits) & set(names) else min(had + 1, n)
                 for (n, hits, _), had in zip(table["guarantees"], misses))
-            yield chance * Fraction(count, len(picks)), [name] + names, {**after, name: (now_misses, now_avoided)}
+            now_counts = tuple(
+                0 if set(climb[1]) & set(names) else had if climbed(table, climb, had)[1] else had + 1
+                for climb, had in zip(table["climbs"], counts))
+            now = (now_misses, now_avoided, now_counts)
+            yield chance * Fraction(count, len(picks)), [name] + names, {**after, name: now}
 
 
 def explore(tables, dice):
-    memories = [{name: ((0,) * len(table["guarantees"]), ()) for name, table in tables.items()}]
+    """Returns the states and their memories, or two Nones if there are too many."""
+    memories = [{name: ((0,) * len(t["guarantees"]), (), (0,) * len(t["climbs"])) for name, t in tables.items()}]
     states = []
     for memory in memories:
         states.append([])
@@ -87,8 +135,35 @@ def explore(tables, dice):
                 memories.append(after)
             states[-1].append((chance, names, memories.index(after)))
         if len(memories) > MAX_STATES:
-            return None
-    return states
+            return None, None
+    return states, memories
+
+
+def open_rolls(tables, states, memories):
+    """Each (table's name, its memory) that a player can roll with no guarantee due."""
+    return {
+        (name, memory[name]) for state, memory in zip(states, memories) for _, names, _ in state
+        for name in names[:-1] if not due(tables[name], memory[name])}
+
+
+def expected_climbs(tables, dice, rolls):
+    for name, table in tables.items():
+        for at, (n, _, prize, _, _) in enumerate(table["climbs"]):
+            raised = [(draws(table, dice, had), had[2][at]) for rolled, had in rolls if rolled == name and had[2][at] >= n]
+            chances = [(Fraction(picks.count(prize), len(picks)), count) for picks, count in raised]
+            peak = max((chance for chance, _ in chances), default=0)
+            found = {"peak": str(peak), "misses": min(count for chance, count in chances if chance == peak)} if peak else {}
+            yield {"name": prize, "table": name, **found}
+
+
+def expected_obstacle(tables, rolls, fair, prize):
+    """Returns None for any reason but these two."""
+    if any(prize in names for state in fair for _, names, _ in state):
+        return "random_range"
+    for name, memory in rolls:
+        slots = all_slots(tables[name], memory)
+        if prize in slots and prize not in slots[:tables[name]["ceiling"]]:
+            return "ceiling"
 
 
 def solve(rows):
@@ -204,12 +279,15 @@ def run(text, *options):
     return done.returncode, done.stdout
 
 
-def compare(rng, verdicts):
+def compare(rng, verdicts, has_climbs):
     """Returns False if the game that it drew is too large. Adds the verdicts that came up to the set."""
     names = TABLES[:rng.randint(1, 3)]
     tables = {name: random_table(rng, names[at + 1:]) for at, name in enumerate(names)}
     dice = rng.choice([None, (rng.choice([2, 5, 16, 100]), rng.choice(["modulo", "scaled"]))])
-    states, fair = explore(tables, dice), explore(tables, None)
+    if has_climbs:
+        for table in tables.values():
+            add_climbs(rng, table)
+    (states, memories), (fair, _) = explore(tables, dice), explore(tables, None)
     if not fair:
         return False
     figures = {name: expected_figures(states, name) for name in names + REWARDS}
@@ -235,6 +313,14 @@ def compare(rng, verdicts):
 
     unreachable = [name for name in named if figures[name]["ever"] == "0"]
     check([lost["name"] for lost in report["unreachable"]], unreachable)
+    rolls = open_rolls(tables, states, memories)
+    obstacles = [expected_obstacle(tables, rolls, fair, name) for name in unreachable]
+    reasons = [lost["obstacle"] for lost in report["unreachable"]]
+    check([reason if reason in ("random_range", "ceiling") else None for reason in reasons], obstacles)
+
+    climbs = list(expected_climbs(tables, dice, rolls))
+    check(report.get("climbs"), climbs or None)
+    uses = ["peak" if "peak" in climb else "unused" for climb in climbs]
 
     kept = [figures[name].get("worst_attempts", within + 1) <= within for name, within in promises]
     check([(promise["name"], promise["within"]) for promise in report["promises"]], promises)
@@ -247,6 +333,7 @@ def compare(rng, verdicts):
     check(report["shown"], [expected_listing(figures, *listing) for listing in listings])
     agreements = [listing["agreement"] for listing in report["shown"]]
     problems = len(unreachable) + kept.count(False) + agreements.count("overstated") + agreements.count("understated")
+    problems += uses.count("unused")
     check((report["problems"], code), (problems, 1 if problems else 0))
 
     text_code, output = run(text)
@@ -258,12 +345,15 @@ def compare(rng, verdicts):
     if len(fair) > 1:
         check(run(text, "--max-states", str(len(fair) - 1)), (3, ""))
     verdicts.update(agreements, ["guaranteed" if is_kept else "broken" for is_kept in kept], [f"exit {code}"])
+    if has_climbs:
+        verdicts.update(uses, filter(None, obstacles))
     return True
 
 
 rng = random.Random(1)
-games_left = int(sys.argv[1]) if len(sys.argv) > 1 else 100
-verdicts = set()
-while games_left:
-    games_left -= compare(rng, verdicts)
-assert verdicts == VERDICTS, f"no game had {VERDICTS - verdicts}"
+for has_climbs, wanted in [(False, VERDICTS), (True, VERDICTS | CLIMB_VERDICTS)]:
+    games_left = int(sys.argv[1]) if len(sys.argv) > 1 else 100
+    verdicts = set()
+    while games_left:
+        games_left -= compare(rng, verdicts, has_climbs)
+    assert verdicts == wanted, f"no game had {wanted - verdicts}"

@@ -61,6 +61,13 @@ def streaks(rewards):
     return f"{listed} and {sum(map(len, runs[12:]))} more" if runs[12:] else listed
 
 
+def climb_line(climb):
+    entry = f"{climb['name']} in {climb['table']}"
+    if "peak" not in climb:
+        return f"{entry}: UNUSED, since no player can draw it while it's raised"
+    return f"{entry}: peaks at {percent(climb['peak'])} after {climb['misses']} miss{'es' * (climb['misses'] != 1)}"
+
+
 def promise_lines(promise, prize):
     heading = f"{promise['name']} within {promise['within']}"
     if promise["is_guaranteed"]:
@@ -96,6 +103,7 @@ def expected_rows(report, first_table, written_chances):
         *([label, *wait_cells(prize)] for label, prize in listed.items()),
     ]
     sections = {
+        "CLIMBS": list(map(climb_line, report.get("climbs", []))),
         "UNREACHABLE": [f"{lost['name']}: {REASONS[lost['obstacle']]}" for lost in report["unreachable"]],
         "PROMISES": [line for each in report["promises"] for line in promise_lines(each, prizes[each["name"]])],
         "SHOWN TO PLAYERS": list(map(listing_line, report["shown"], written_chances)),
