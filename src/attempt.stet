@@ -39,7 +39,12 @@ spec fn path_chance(script: Script, memory: Memory, path: [PrizeId], at: Int) ->
 }
 
 // The first guarantee that's due decides. If none is, the table's slots are rolled.
-spec fn pick_chance(table: Table, memory: Memory, generator: Generator?, pick: PrizeId) -> Chance {
+pub spec fn pick_chance(
+  table: Table,
+  memory: Memory,
+  generator: Generator?,
+  pick: PrizeId,
+) -> Chance {
   due = table.guarantees.find_where(rule => {
     memory.misses.get(rule.counter) is some(misses) and misses >= rule.misses
   })
@@ -163,6 +168,12 @@ pub fn picks(table: Table, memory: Memory, generator: Generator?) -> Lottery<Pri
 
   if due_guarantee(table, memory) is some(rule) { return lottery.certain(rule.prize) }
   dice.roll(slots(table, memory), generator)
+}
+
+pub spec fn has_due_guarantee(table: Table, memory: Memory) -> Bool {
+  any rule in table.guarantees {
+    memory.misses.get(rule.counter) is some(misses) and misses >= rule.misses
+  }
 }
 
 pub fn due_guarantee(table: Table, memory: Memory) -> read Guarantee? {

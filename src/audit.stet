@@ -67,6 +67,12 @@ pub fn run(script: Script, allowance: Allowance, horizon: Horizon) -> Audit {
       and every id, prize in result.prizes { prize.is_true_of(result.chain, id, horizon) }
   }
 
+  // Each climb has its true peak, and is called unused exactly when no player can draw it raised.
+  claim if succeeds {
+    peaks.has_every_climb(result.climbs, script, script.prizes.size)
+      and every check in result.climbs { check.is_true_of(script) }
+  }
+
   // Each shown figure is compared with its own prize's odds, of the kind that it names.
   claim if succeeds {
     result.listings.size == script.listings.size and every at, check in result.listings {

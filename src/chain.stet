@@ -5,7 +5,7 @@ part proofs/chain
 import graph
 import ./attempt { Memory, Path }
 import ./lottery { Lottery, Ticket, weight_for, weight_of }
-import ./play { Play, Turn, can_have, has_states }
+import ./play { Play, Turn, can_have, has_states, is_open_roll }
 import ./script { PrizeId, Script, Table }
 
 pub type Allowance = Int where 1 <= it <= 10_000_000
@@ -118,10 +118,35 @@ pub fn explore(script: Script, allowance: Allowance) -> Chain {
 // The states in which an attempt can roll this table with no guarantee due, so that its weights
 // decide what it picks.
 pub fn Chain.open_rolls(self, id: PrizeId, table: Table) -> List<Int> {
+  claim every at in result {
+    0 <= at < @states.size and is_open_roll(@script, id, table, @memories[at])
+  }
+
+  claim every memory: Memory {
+    if is_open_roll(@script, id, table, memory) {
+      any at in result { @memories[at] == memory }
+    }
+  }
+
   var found = List<Int>()
   for at, state in @states {
+    invariant every each in found {
+      0 <= each < at and is_open_roll(@script, id, table, @memories[each])
+    }
+
+    invariant every each in 0..at {
+      if is_open_roll(@script, id, table, @memories[each]) { found.has(each) }
+    }
+
+    proof @rolls_as_players_do(at, id, table)
     is_rolled = state.tickets.any(ticket => ticket.value.path.has(id))
     if is_rolled and attempt.due_guarantee(table, @memories[at]) is none { found.push(at) }
+  }
+
+  prove every play: Play {
+    if play.is_possible(@script) { @memories.has(play.memory()) }
+  } by {
+    @has_state_for(play)
   }
 
   found

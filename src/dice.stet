@@ -61,7 +61,11 @@ pub fn cut_off<T: Copy>(entries: [Ticket<T>], ceiling: Nat) -> List<Ticket<T>> {
   claim weight_of(result) == min(weight_of(entries), ceiling.value())
 
   var kept = List<Ticket<T>>(), room = ceiling
-  for entry in entries {
+  for at, entry in entries {
+    invariant room.value() == max(ceiling.value() - weight_of(entries[..at]), 0)
+    invariant weight_of(kept) + room.value() == ceiling.value()
+    invariant are_first_slots(kept, entries[..at], ceiling.value())
+
     weight = if entry.weight.compare(room) < 0 { entry.weight } else { room }
     room = room.checked_sub(weight) else panic("an entry takes no more than the room that's left")
     kept.push(Ticket { weight, value: entry.value })

@@ -2,7 +2,8 @@
 import ./attempt { Memory }
 import ./chain { Chain }
 import ./fraction { Fraction }
-import ./lottery { Lottery }
+import ./lottery { Chance, Lottery, weight_for }
+import ./play { is_open_roll }
 import ./script { Climb, PrizeId, Script, Table }
 
 // `misses` is the least count that has this chance.
@@ -11,10 +12,77 @@ pub data Peak { chance: Fraction, misses: Int }
 // A climb has no peak if no player can draw its entry while it's raised.
 pub data ClimbCheck { table: PrizeId, climb: Climb, peak: Peak? }
 
+// Whether a player with this memory can roll the table while the entry is raised, and no guarantee
+// is due.
+spec fn is_raised_roll(
+  script: Script,
+  id: PrizeId,
+  table: Table,
+  climb: Climb,
+  memory: Memory,
+) -> Bool {
+  is_open_roll(script, id, table, memory) and count_in(memory, climb) >= climb.misses
+}
+
+spec fn count_in(memory: Memory, climb: Climb) -> Int { memory.misses.get(climb.counter) else 0 }
+
+spec fn chance_in(script: Script, table: Table, climb: Climb, memory: Memory) -> Chance {
+  attempt.pick_chance(table, memory, script.generator, climb.entry.prize)
+}
+
+// Whether this is the peak's chance and count.
+spec fn is_at(peak: Peak, chance: Chance, misses: Int) -> Bool {
+  chance.top > 0 and peak.chance.is_ratio(chance.top, chance.bottom) and peak.misses == misses
+}
+
+// Whether this chance is no higher than the peak, and comes no sooner if it's the same.
+spec fn is_under(peak: Peak?, chance: Chance, misses: Int) -> Bool {
+  best = peak else return chance.top == 0
+  gap = best.chance.top.value() * chance.bottom - chance.top * best.chance.bottom.value()
+  gap > 0 or (gap == 0 and best.misses <= misses)
+}
+
+// Some player can make a raised roll that has the peak, and nobody can make a better one.
+pub spec fn ClimbCheck.is_true_of(self, script: Script) -> Bool {
+  table = script.prizes.get(@table)?.table else return false
+  table.climbs.has(@climb)
+    and (if @peak is some(peak) {
+      any memory: Memory {
+        is_raised_roll(script, @table, table, @climb, memory)
+          and is_at(peak, chance_in(script, table, @climb, memory), count_in(memory, @climb))
+      }
+    } else {
+      true
+    })
+    and every memory: Memory {
+      if is_raised_roll(script, @table, table, @climb, memory) {
+        is_under(@peak, chance_in(script, table, @climb, memory), count_in(memory, @climb))
+      }
+    }
+}
+
+// Whether every climb of the first `count` prizes has a check.
+pub spec fn has_every_climb(checks: [ClimbCheck], script: Script, count: Int) -> Bool {
+  every id, prize in script.prizes {
+    if id < count and prize.table is some(table) {
+      every climb in table.climbs {
+        any check in checks { check.table == id and check.climb == climb }
+      }
+    }
+  }
+}
+
 // One for each climb, in the file's order.
 pub fn find(script: Script, chain: Chain) -> List<ClimbCheck> {
+  proved require chain.script == script
+  claim every check in result { check.is_true_of(script) }
+  claim has_every_climb(result, script, script.prizes.size)
+
   var checks = List<ClimbCheck>()
   for id, prize in script.prizes {
+    invariant every check in checks { check.is_true_of(script) }
+    invariant has_every_climb(checks, script, id)
+
     if prize.table is some(table) and not table.climbs.is_empty() {
       checks.append(check_table(script, chain, id, table))
     }
@@ -27,18 +95,61 @@ pub fn find(script: Script, chain: Chain) -> List<ClimbCheck> {
 // A roll that a player can make with no guarantee due.
 data Roll { memory: Memory, picks: Lottery<PrizeId> }
 
+spec fn are_open_rolls(rolls: [Roll], script: Script, id: PrizeId, table: Table) -> Bool {
+  (every roll in rolls {
+    is_open_roll(script, id, table, roll.memory) and every pick: PrizeId {
+      roll.picks.gives(pick, attempt.pick_chance(table, roll.memory, script.generator, pick))
+    }
+  })
+    and every memory: Memory {
+      if is_open_roll(script, id, table, memory) {
+        any roll in rolls { roll.memory == memory }
+      }
+    }
+}
+
 fn check_table(script: Script, chain: Chain, id: PrizeId, table: Table) -> List<ClimbCheck> {
+  proved require chain.script == script and script.prizes.get(id)?.table == table
+  claim result.size == table.climbs.size
+  claim every at, check in result {
+    check.table == id and check.climb == table.climbs[at] and check.is_true_of(script)
+  }
+
   rolls = chain.open_rolls(id, table).map(state => {
     memory = chain.memories[state]
     Roll { memory, picks: attempt.picks(table, memory, script.generator) }
   })
 
+  prove are_open_rolls(rolls, script, id, table)
   table.climbs.map(climb => ClimbCheck { table: id, climb, peak: highest(rolls, climb) })
 }
 
+spec fn Roll.chance_for(self, climb: Climb) -> Chance {
+  Chance { top: weight_for(@picks.tickets, climb.entry.prize), bottom: @picks.total.value() }
+}
+
+spec fn is_highest(best: Peak?, rolls: [Roll], climb: Climb) -> Bool {
+  (if best is some(peak) {
+    peak.misses >= climb.misses and any roll in rolls {
+      is_at(peak, roll.chance_for(climb), count_in(roll.memory, climb))
+    }
+  } else {
+    true
+  })
+    and every roll in rolls {
+      if count_in(roll.memory, climb) >= climb.misses {
+        is_under(best, roll.chance_for(climb), count_in(roll.memory, climb))
+      }
+    }
+}
+
 fn highest(rolls: [Roll], climb: Climb) -> Peak? {
+  claim is_highest(result, rolls, climb)
+
   var best: Peak? = none
-  for roll in rolls {
+  for at, roll in rolls {
+    invariant is_highest(best, rolls[..at], climb)
+
     misses = roll.memory.misses[climb.counter]
     if misses < climb.misses { continue }
     peak = Peak { chance: roll.picks.chance(pick => pick == climb.entry.prize), misses }

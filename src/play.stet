@@ -1,7 +1,7 @@
 // What can happen to a player, by the tables' rules alone. The report's claims are written in these
 // terms, which know nothing of states.
 import ./attempt { Memory, Path }
-import ./script { PrizeId, Script }
+import ./script { PrizeId, Script, Table }
 
 // One attempt, and what the game remembered after it.
 pub data Turn { path: Path, after: Memory }
@@ -71,6 +71,13 @@ pub spec fn has_states(script: Script, count: Int) -> Bool {
 
 pub spec fn can_have(script: Script, memory: Memory) -> Bool {
   any play: Play { play.is_possible(script) and play.memory() == memory }
+}
+
+// Whether a player can have this memory, and then roll the table with no guarantee due.
+pub spec fn is_open_roll(script: Script, id: PrizeId, table: Table, memory: Memory) -> Bool {
+  can_have(script, memory) and not attempt.has_due_guarantee(table, memory) and any path: Path {
+    path.has(id) and attempt.chance_of(script, memory, path).top > 0
+  }
 }
 
 pub proof fn Play.goes_on(self, script: Script, turn: Turn) {
