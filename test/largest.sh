@@ -1,5 +1,5 @@
 #!/bin/sh
-# Runs the built program, $PROGRAM, on large games of each kind. slow/ has the longest counter.
+# Runs the built program, $PROGRAM, on large games of each kind. slow/ has the longest counter and climb.
 set -eu
 
 expect_line() {
@@ -15,6 +15,24 @@ expect_refusal() {
 "$PROGRAM" "$(dirname "$0")/../examples/banner.loot" > out
 expect_line '^Solved 11,970 states'
 expect_line '^phoenix within 180: guaranteed'
+
+# The same banner, where both ranks climb before their guarantees.
+sed 's/^table wish/&\
+after 73 misses raise five_star by 60\
+after 7 misses of four_star or five_star raise four_star by 500/; /^shown/d' \
+  "$(dirname "$0")/../examples/banner.loot" > soft
+"$PROGRAM" soft > out
+expect_line '^Solved 11,970 states'
+expect_line '^five_star in wish: peaks at .* after 88 misses'
+expect_line '^phoenix within 180: guaranteed'
+
+# With no ceiling, each state of a climb has its own total. The peak is 2,000 in 1,002,000.
+printf 'table t\n1 give mount\n1000000 give coins\nafter 1 miss raise mount by 1 up to 2000\n' > climb
+"$PROGRAM" climb > out
+expect_line '^mount in t: peaks at ~0.199601% after 1999 misses'
+
+printf 'table t\n1 give mount\n99 give coins\nafter 1 miss raise mount by 1%04999d\n' 0 > endless
+expect_refusal endless
 
 # In a deck of 14, the longest wait is from the top of one deck to the bottom of the next.
 { printf 'table t\navoid all\n'; seq 14 | sed 's/.*/& give r&/'; } > deck
