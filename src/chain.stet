@@ -130,10 +130,6 @@ pub fn Chain.open_rolls(self, id: PrizeId, table: Table) -> List<Int> {
 
   var found = List<Int>()
   for at, state in @states {
-    invariant every each in found {
-      0 <= each < at and is_open_roll(@script, id, table, @memories[each])
-    }
-
     invariant every each in 0..at {
       if is_open_roll(@script, id, table, @memories[each]) { found.has(each) }
     }

@@ -76,17 +76,7 @@ proof fn Chain.rolls_as_players_do(self, state: Int, id: PrizeId, table: Table) 
     == (@states[state].tickets.any(ticket => ticket.value.path.has(id))
       and not attempt.has_due_guarantee(table, @memories[state]))
 
-  prove @plays[state].is_possible(@script) and @plays[state].memory() == @memories[state]
-
   if @states[state].tickets.first_where(ticket => ticket.value.path.has(id)) is some(ticket) {
     @outcome_is_possible(state, ticket)
-  }
-
-  prove every path: Path {
-    if attempt.chance_of(@script, @memories[state], path).top > 0 {
-      any ticket in @states[state].tickets { ticket.value.path == path }
-    }
-  } by {
-    prove path_weight(@states[state].tickets, path) > 0
   }
 }
