@@ -1,7 +1,7 @@
 # Exact Loot Odds
-`loot-odds` works out what a game's reward tables really award. It turns nested tables, guarantees
-and repeat avoidance into states, counts the bias of a limited random range, and solves for the odds
-with Go's math/big rationals.
+`loot-odds` works out what a game's reward tables really award. It turns nested tables, guarantees,
+climbing odds and repeat avoidance into states, counts the bias of a limited random range, and solves
+for the odds with Go's math/big rationals.
 
     stet build -o tmp/loot-odds        # needs Go 1.23 or later, and a C compiler
     tmp/loot-odds examples/chest.loot
@@ -76,7 +76,7 @@ rare 11%: right when rounded, and it's really ~11.2607% (up ~2.36963%)
 ```
 
 - **First attempt** is a new player's chance. **Long run** is the share of attempts that have the
-  prize, with guarantees counted. **Without bias** is that share with perfect random numbers.
+  prize, with guarantees and climbs counted. **Without bias** is that share with perfect random numbers.
 - **Mean** and **90% by** are about a new player's wait for a first one, counting the attempt that
   has it. **Worst** is the longest wait that any player can have, starting at any time.
 - A rounded figure begins with `~`, and a wait past the horizon with `>`. The rest are exact.
@@ -88,12 +88,14 @@ first table, and ends with one reward.
 
 | Line | Meaning |
 |-|-|
-| `table NAME` | Begins a table, which the next four kinds of line belong to. |
+| `table NAME` | Begins a table, which the next six kinds of line belong to. |
 | `WEIGHT give REWARD`, `WEIGHT roll TABLE` | An entry. Its weight is a whole number, and may be 0. |
 | `after N misses give REWARD`, or `roll TABLE` | A guarantee. Once N rolls of this table in a row haven't led to that prize, the table picks it. If several are due, the first wins and the others stay due. |
 | `after N misses of A or B roll TABLE` | The same, but a miss is a roll that led to none of these names. |
-| `avoid last N`, `avoid all` | The table leaves out its last N picks, or all that it has picked until every entry has come up. A guarantee may repeat a pick, and counts as one. |
-| `random 0..MAX modulo`, `random 0..MAX scaled` | Each roll draws one number `r` in that range, and takes slot `r % total` or `r * total / (MAX + 1)`. The entries that aren't left out fill the slots in order. Without this line, the numbers are perfect. |
+| `after N misses raise NAME by STEP`, which may end with `up to MAX` | A climb, described below. It may have `of A or B` too. |
+| `avoid last N`, `avoid all` | The table leaves out its last N picks, or all that it has picked until every entry with a written weight above 0 has come up. A guarantee may repeat a pick, and counts as one. |
+| `ceiling TOTAL` | Each roll keeps only its first TOTAL slots, after climbs and `avoid`. A smaller total stays as it is, and a due guarantee still decides the roll. |
+| `random 0..MAX modulo`, `random 0..MAX scaled` | Each roll draws one number `r` in that range, and takes slot `r % total` or `r * total / (MAX + 1)`. The entries that aren't left out fill the slots in order, up to any ceiling. Without this line, the numbers are perfect. |
 | `promise NAME within N` | Players are told that any N attempts in a row have this reward or table. |
 | `shown NAME 1.5%`, `shown NAME 1/200 at first` | The odds that players are shown, for the long run or a first attempt. A percentage may be rounded to its last digit, except 0% and 100%. A fraction has to be exact. |
 
@@ -111,6 +113,38 @@ Text that doesn't say what it seems to say is refused as bad input, with its lin
 Names may have accented letters and other scripts, and are compared byte for byte. So **two names
 that only look alike are two prizes,** such as one with a Latin `o` and one with a Cyrillic `о`.
 
+## Odds that climb with bad luck
+This prize has 0.6% at first, and six points more on each pull from the 74th. The ceiling makes it
+squeeze out the dust, so that the 90th is certain:
+
+```
+table wish
+  ceiling 10000
+  60 give phoenix
+  9940 give dust
+  after 73 misses raise phoenix by 600
+```
+
+- Each climb has its own count of misses. It moves as a guarantee's does, on every roll of its table,
+  even one that a guarantee decides or that avoids NAME.
+- When the count C is N or more, NAME's entry is raised. It weighs its written weight, which may be
+  0, plus STEP × (C − N + 1), but never more than MAX or the ceiling.
+- The count stops once the entry reaches that limit. With no limit it counts on, and if nothing ends
+  the streak, the tables are refused as too large.
+- Exactly one entry of the table has to name NAME, and MAX and the ceiling have to be above its
+  written weight. STEP and TOTAL are above 0. A table has at most one climb of a name, and one ceiling.
+
+The report has a line for each climb, in the file's order, and the JSON has them in `climbs`:
+
+```
+CLIMBS
+phoenix in wish: peaks at 100% after 89 misses
+```
+
+The peak is the best chance, bias included, that a roll of that table picks the entry, of the rolls
+that a player can make while it's raised and no guarantee is due. The count is the least that has
+it. If no such roll can pick the entry, the climb is UNUSED, which is a problem.
+
 ## Options and exit codes
 | Option | |
 |-|-|
@@ -119,9 +153,9 @@ that only look alike are two prizes,** such as one with a Latin `o` and one with
 | `--horizon N` | How many attempts to follow unlucky players for, 1,000,000 by default. |
 
 The file may be `-`, for standard input. The exit code is 0 if all is well, 1 for a broken promise,
-wrong shown odds or an unreachable prize, 2 for bad input, 3 if the tables are refused as too large,
-and 4 if the report couldn't be solved or written, as when Go runs out of memory. It's also 2 if the
-Go half can't start.
+wrong shown odds, an unreachable prize or an unused climb, 2 for bad input, 3 if the tables are
+refused as too large, and 4 if the report couldn't be solved or written, as when Go runs out of
+memory. It's also 2 if the Go half can't start.
 
 The allowance limits states, and not time or memory. Those grow with the length of the exact answers,
 and with the number of prizes:
@@ -133,6 +167,7 @@ and with the number of prizes:
 | One table of 8,000 rewards (twice as many take four times as long) | 1 | 7 s |
 | One guarantee of 20,000, which also takes a few gigabytes | 20,000 | 30 s |
 | One of 10,000 with 64-bit random numbers, which takes 6.5 GB | 10,001 | 35 s |
+| One climb of 20,000 steps, which takes up to 2 GB | 20,000 | 35 s |
 | The banner with a reward of one in seven million (a lower `--horizon` shortens this) | 15,390 | 40 s |
 | A reward of one in 100 million, with `--horizon 1000000000` | 1 | 50 s |
 | `avoid last 2` with 30 different weights | 901 | 60 s |
@@ -160,6 +195,14 @@ by the tables' rules. They cover the runs that finish, and don't rule out a pani
 - A guarantee that's due decides its roll, avoided picks are left out, and an attempt moves the
   counters and histories of the tables that it rolled. That no two rules share a counter or a
   history is part of reading the file, and only tested.
+- A climbing entry has the weight given above. It never falls on a miss, never passes its limit, and
+  is its written weight while its count is below N. Stopping the count changes no later weight.
+  Finding a climb's entry, and taking the lower of MAX and the ceiling as its limit, are part of
+  reading the file, and only tested.
+- A roll keeps just the slots below its table's ceiling, so it never has more.
+- Every climb is in the findings. Some player can make a roll that has its peak and count, and nobody
+  can make a better one, or as good a one at a lower count, while it's raised and no guarantee is
+  due. It's called unused exactly when no such roll can pick its entry.
 - The states are exactly those that a player can reach, each once.
 - Tables with more states than the allowance are refused, and get no report. No others are said to
   have too many, though the same tables without their bias may. The search never keeps more
@@ -168,7 +211,7 @@ by the tables' rules. They cover the runs that finish, and don't rule out a pani
 - Shown odds are compared with the right prize's figure, and get the right verdict for it. 0% and
   100% pass only if they're equal to it.
 - A run that writes its report counts as a success exactly when the findings have no broken promise,
-  wrong shown odds or unreachable prize.
+  wrong shown odds, unreachable prize or unused climb.
 - A percentile's count is never past the horizon, and the number after a `>` is the horizon.
 - A fraction's arithmetic, order and text are exact, and it's always in lowest terms.
 - A decimal or a percentage with no `~` reads as exactly the fraction that it was written from. One
@@ -192,9 +235,10 @@ by the tables' rules. They cover the runs that finish, and don't rule out a pani
   the share who never get a prize, and whether a percentile is `never` all rest on that.
 - That a near tie in a percentile is settled quickly, and that a crash in Go ends with no report.
 - The refusals for too many rolls, for deep nesting, and for the tables without their bias.
-- The example of a broken promise, and the reason why a prize is unreachable.
+- The example of a broken promise, the reason why a prize is unreachable, and the order of the climbs.
 - Putting each finding in its place in the reports, the `up` and `down` figures, and the exit codes.
 
 The states are compared with a plain model on generated games. test/reference.py is a separate slow
-implementation, which draws games with promises and shown odds. It checks the JSON's figures and
-verdicts, replays each example, and checks that the text report says the same, line by line.
+implementation, which draws games with climbs, ceilings, promises and shown odds. It checks the
+JSON's figures and verdicts, replays each example, and checks that the text report says the same,
+line by line.
