@@ -25,8 +25,8 @@
   reward, and tables can't call each other in a circle.
 - The state allowance is 20,000, and an option changes it.
 - A promise covers every player at every moment, and not only a new one.
-- Shown odds are the long-run odds, with guarantees counted, unless the file says that they're the
-  odds of a first attempt.
+- Shown odds are the long-run odds, with guarantees and climbs counted, unless the file says that
+  they're the odds of a first attempt.
 - Time and memory have no limit, since the owner would rather wait than have a solvable game refused.
 - Text that's easy to misread is refused, as README.md lists. If a file has several mistakes, the
   message gives one of them.

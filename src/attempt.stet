@@ -39,6 +39,9 @@ spec fn path_chance(script: Script, memory: Memory, path: [PrizeId], at: Int) ->
 }
 
 // The first guarantee that's due decides. If none is, the table's slots are rolled.
+//
+// A spec can't make a Nat, so the weights come from `slots` and `climbing.weight`. Their own claims
+// fix each weight exactly, and have to keep doing so.
 pub spec fn pick_chance(
   table: Table,
   memory: Memory,
