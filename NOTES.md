@@ -1,9 +1,9 @@
 # Notes
 
 ## Open questions
-- Should an unreachable prize get a new reason if its written weight is 0, and its climb only raises
-  it while a guarantee is due? The ticket gives none, so it's still "its weight is 0", which is true
-  of every roll that the weights decide. Its climb is listed as UNUSED too.
+- Should it be a problem if players can still get a retired prize, as when its weight is 0 but its
+  guarantee was left in? The ticket lists every retired prize under UNREACHABLE, but rule 5 forbids
+  that for this one. So it isn't listed or counted, and its `retired` line changes nothing.
 
 ## Rules that must always hold
 1. The outcomes from every state add to exactly one.
@@ -19,6 +19,7 @@
 9. A climbing entry's weight never falls on a miss, never passes its limit, and is its written weight
    whenever its count is below N.
 10. No roll has more slots than its table's ceiling.
+11. A `retired` line changes no odds, no wait, and no verdict on a promise, shown odds or a climb.
 
 ## Other rules
 - The tables have the command's own format, which README.md gives. An attempt gives exactly one
@@ -40,7 +41,13 @@
 - Of two climbs of one name, or two ceilings, the second is the line at fault.
 - A climb in a table that no player can roll is unused.
 - The ceiling is the reason why a prize is unreachable if it wholly cuts the prize off in any roll
-  that a player can make with no guarantee due. Only the random range comes before it.
+  that a player can make with no guarantee due. Only being retired, and then the random range, come
+  before it.
+- A prize written as 0, whose climb only raises it while a guarantee is due, has the reason "its
+  weight is 0". Its climb is listed as UNUSED.
+- An unreachable prize that's retired has the reason "it's retired", and isn't counted as a problem.
+- Any table may be retired, even the first or one that nothing rolls. A reward may be if an entry or
+  a guarantee gives it. Nothing may be retired twice.
 - A name in a `promise` or `shown` line that no table has is reported as an unreachable reward.
 - A table other than the first that nothing rolls is reported as unreachable.
 - A percentage that's exactly half of its last digit from the real odds passes, on either side.
