@@ -438,3 +438,14 @@ test "a climb that doesn't fit its entry is refused" with scenarios {
     "the maximum has to be above gem's weight of 5",
   )
 }
+
+test "a `retired` line is refused for an unknown name, a repeat or two names" with scenarios {
+  tables = "table chest\n  1 give coins\n  0 give sled\n  0 give scarf"
+  expect_mistake(
+    "{tables}\nshown slde 0%\nretired slde\n",
+    6,
+    "slde isn't a table, and no entry or guarantee gives it",
+  )
+  expect_mistake("retired sled\n{tables}\nretired sled\n", 6, "sled is already retired on line 1")
+  expect_mistake("{tables}\nretired sled scarf\n", 5, "expected `retired NAME`")
+}

@@ -53,6 +53,7 @@ pub data Script {
   histories: Size,        // one for each table that avoids repeats
   promises: List<Promise>,
   listings: List<Listing>,
+  retired: List<PrizeId>,  // the prizes that are meant to be unreachable
 }
 
 // Everything that a roll of this table might pick, whatever the odds.

@@ -38,6 +38,7 @@ type Reader {
   histories: Size = 0,
   promises: List<Promise> = [],
   listings: List<Listing> = [],
+  retired_lines: Map<Text, Int> = Map(),
 }
 
 pub fn parse(text: Str) -> Script {
@@ -71,6 +72,7 @@ fn Reader.read_statement(edit self, words: [Str]) {
     "ceiling" => @read_ceiling(words)
     "promise" => @read_promise(words)
     "shown" => @read_listing(words)
+    "retired" => @read_retired(words)
     else => @read_entry(words)
   }
 }
@@ -208,6 +210,16 @@ fn Reader.read_listing(edit self, words: [Str]) {
   @listings.push(listing)
 }
 
+// The name is only looked up at the end, since giving it an id here would reorder the prizes.
+fn Reader.read_retired(edit self, words: [Str]) {
+  [_, name] = words else fail @mistake("expected `retired NAME`")
+  if @retired_lines.get(name) is some(line) {
+    fail @mistake("{name} is already retired on line {line}")
+  }
+
+  @retired_lines[name] = @line
+}
+
 fn Reader.read_count(self, word: Str) -> Int {
   if word.to_int() is some(count) and count >= 1 { return count }
   fail @mistake("expected a whole number from 1 to {Int.max_value()}, and found {word}")
@@ -268,7 +280,13 @@ fn Reader.finish(edit self) -> Script {
     histories: @histories,
     promises: @promises,
     listings: @listings,
+    retired: @retired_lines.map((name, line) => @find_retired(name, line, picked)),
   }
+}
+
+fn Reader.find_retired(self, name: Str, line: Int, picked: Set<PrizeId>) -> PrizeId {
+  if @ids.get(name) is some(id) and (@table_lines.has(id) or picked.has(id)) { return id }
+  fail Mistake { line, message: "{name} isn't a table, and no entry or guarantee gives it" }
 }
 
 fn Reader.check_mention(self, mention: Mention, picked: Set<PrizeId>) {

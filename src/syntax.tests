@@ -183,6 +183,28 @@ test "shown odds are for the long run, unless they say otherwise" {
   expect complaint("shown a 0.5") == "1: a chance is from 0% to 100%, or a fraction such as 1/200"
 }
 
+test "a `retired` line may stand anywhere, and changes nothing else that's read" {
+  text = every_kind_of_line.replace("retired é", "")
+  plain = parse(text)
+  prize = each(0..plain.prizes.size)
+  label = "retired {plain.prizes[prize].name}"
+  var lines = text.lines()
+  lines.insert(each(0..=lines.size), label)
+  expect parse(lines.join("\n")) == Script { ..plain, retired: [prize] }
+}
+
+test "any table may be retired, and any reward that an entry or a guarantee gives" {
+  tables = "table t\n1 give a\n0 give retired\nafter 1 miss give b\ntable u\n1 give c"
+  expect complaint("retired {each("t", "u", "a", "b", "c", "retired")}\n{tables}") == "accepted"
+  expect complaint("retired d\n{tables}\n{each("", "promise d within 1", "shown d 0%")}")
+    == "1: d isn't a table, and no entry or guarantee gives it"
+}
+
+test "a `retired` line has one name" {
+  expect complaint(each("retired", "retired # a", "retired a b", "retired give a"))
+    == "1: expected `retired NAME`"
+}
+
 // This list is written from README.md, and not from the code.
 fn invisible_codes() -> List<Int> {
   var codes: List<Int> = [0x00a0, 0x00ad, 0x1680, 0x180e, 0x3000, 0xfeff]
@@ -211,6 +233,7 @@ const every_kind_of_line = """
     ceiling 8
     ## common
   promise 剣 within 3
+  retired é
   shown é 7.5% at first
   """
 
