@@ -60,6 +60,13 @@ pub fn run(script: Script, allowance: Allowance, horizon: Horizon) -> Audit {
     are_unreachable(result.unreachable, script, script.prizes.size)
   }
 
+  // Of those, just the ones that the script retires are called retired.
+  claim if succeeds {
+    every lost in result.unreachable {
+      (lost.obstacle is :retired) == script.retired.has(lost.prize)
+    }
+  }
+
   // Each prize has its true first chance, percentiles and worst wait.
   claim if succeeds {
     result.chain.script == script
@@ -186,7 +193,7 @@ fn check_listing(listing: Listing, prize: PrizeOdds) -> ListingCheck {
 }
 
 pub spec fn Audit.is_clean(self) -> Bool {
-  @unreachable.is_empty()
+  (every lost in @unreachable { lost.obstacle is :retired })
     and (every check in @climbs { check.peak is not none })
     and (every check in @promises { check.counterexample is none })
     and every check in @listings { check.agreement is :exact | :rounded }
@@ -194,7 +201,7 @@ pub spec fn Audit.is_clean(self) -> Bool {
 
 // How many things the designers should look at.
 pub fn Audit.problems(self) -> Int {
-  @unreachable.size
+  @unreachable.count(lost => lost.obstacle is not :retired)
     + @climbs.count(check => check.peak is none)
     + @promises.count(check => check.counterexample is not none)
     + @listings.count(check => not check.agreement.is_true)

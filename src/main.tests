@@ -449,3 +449,165 @@ test "a `retired` line is refused for an unknown name, a repeat or two names" wi
   expect_mistake("retired sled\n{tables}\nretired sled\n", 6, "sled is already retired on line 1")
   expect_mistake("{tables}\nretired sled scarf\n", 5, "expected `retired NAME`")
 }
+
+test "a retired prize is listed, but isn't a problem" with scenarios {
+  tables = """
+    table chest
+      after 9 misses give gem
+      10 give gem
+      90 give coins
+      0 give pumpkin
+
+    retired pumpkin
+    promise gem within 10
+    shown pumpkin 0%
+    """
+
+  report = """
+    Solved 10 states. A figure with ~ is rounded, and the rest are exact.
+
+    ODDS     first attempt   long run
+    gem                10%  ~15.3534%
+    coins              90%  ~84.6466%
+    pumpkin             0%         0%
+
+    ATTEMPTS NEEDED      mean  50% by  90% by  99% by     worst
+    gem              ~6.51322       7      10      10        10
+    coins            ~1.11111       1       1       2  no limit
+    pumpkin             never   never   never   never  no limit
+
+    UNREACHABLE
+    pumpkin: it's retired
+
+    PROMISES
+    gem within 10: guaranteed
+
+    SHOWN TO PLAYERS
+    pumpkin 0%: exact
+
+    0 problems found.
+
+    """
+
+  expect_result(tables, "", CommandResult { stdout: report })
+}
+
+test "a `retired` line covers only its own name, and moves no prize" with scenarios {
+  tables = """
+    retired scarf
+
+    table chest
+      1 give gem
+      retired winter  # until December
+      3 give coins
+      0 roll winter
+
+    table winter
+      1 give sled
+      1 give scarf
+    """
+
+  report = """
+    Solved 1 state. A figure with ~ is rounded, and the rest are exact.
+
+    ODDS            first attempt  long run
+    gem                       25%       25%
+    coins                     75%       75%
+    winter (table)             0%        0%
+    sled                       0%        0%
+    scarf                      0%        0%
+
+    ATTEMPTS NEEDED      mean  50% by  90% by  99% by     worst
+    gem                     4       3       9      17  no limit
+    coins            ~1.33333       1       2       4  no limit
+    winter (table)      never   never   never   never  no limit
+    sled                never   never   never   never  no limit
+    scarf               never   never   never   never  no limit
+
+    UNREACHABLE
+    winter: it's retired
+    sled: it's only in tables that are unreachable
+    scarf: it's retired
+
+    1 problem found.
+
+    """
+
+  expect_result(tables, "", CommandResult { exit_code: 1, stdout: report })
+}
+
+test "a retired prize's promise, shown odds and climb are still problems" with scenarios {
+  tables = """
+    table chest
+      ceiling 10
+      10 give coins
+      1 give crown
+      after 2 misses raise crown by 1 up to 2
+
+    retired crown
+    promise crown within 5
+    shown crown 1%
+    """
+
+  report = """
+    Solved 3 states. A figure with ~ is rounded, and the rest are exact.
+
+    ODDS   first attempt  long run
+    coins           100%      100%
+    crown             0%        0%
+
+    ATTEMPTS NEEDED   mean  50% by  90% by  99% by     worst
+    coins                1       1       1       1         1
+    crown            never   never   never   never  no limit
+
+    CLIMBS
+    crown in chest: UNUSED, since no player can draw it while it's raised
+
+    UNREACHABLE
+    crown: it's retired
+
+    PROMISES
+    crown within 5: BROKEN, since it can be missed forever
+      A new player can get coins x2, then (coins) over and over.
+
+    SHOWN TO PLAYERS
+    crown 1%: OVERSTATED, since it's really 0% (down 100%)
+
+    3 problems found.
+
+    """
+
+  expect_result(tables, "", CommandResult { exit_code: 1, stdout: report })
+}
+
+test "--json names being retired as the obstacle" with scenarios {
+  tables = """
+    random 0..3 modulo
+
+    table nest
+      2 give retired
+      2 give twig
+      1 give egg
+
+    retired egg
+    """
+
+  expected = [
+    `{"states":1,"problems":0,"prizes":[{"name":"nest","is_table":true,"first_attempt":"1",`,
+    `"long_run":"1","long_run_without_bias":"1","ever":"1","mean_attempts":"1",`,
+    `"percentiles":[{"percent":50,"attempts":1},{"percent":90,"attempts":1},{"percent":99,`,
+    `"attempts":1}],"worst_attempts":1},`,
+    `{"name":"retired","is_table":false,"first_attempt":"1/2","long_run":"1/2",`,
+    `"long_run_without_bias":"2/5","ever":"1","mean_attempts":"2","percentiles":[{"percent":50,`,
+    `"attempts":1},{"percent":90,"attempts":4},{"percent":99,"attempts":7}]},`,
+    `{"name":"twig","is_table":false,"first_attempt":"1/2","long_run":"1/2",`,
+    `"long_run_without_bias":"2/5","ever":"1","mean_attempts":"2","percentiles":[{"percent":50,`,
+    `"attempts":1},{"percent":90,"attempts":4},{"percent":99,"attempts":7}]},`,
+    `{"name":"egg","is_table":false,"first_attempt":"0","long_run":"0",`,
+    `"long_run_without_bias":"1/5","ever":"0","percentiles":[{"percent":50},{"percent":90},`,
+    `{"percent":99}]}],`,
+    `"unreachable":[{"name":"egg","obstacle":"retired"}],"promises":[],"shown":[]}`,
+  ].join("")
+
+  expect_result(tables, "--json", CommandResult { stdout: "{expected}\n" })
+}

@@ -6,6 +6,7 @@ import ./play { Play, Turn, can_get }
 import ./script { PrizeId, Script, Table }
 
 pub table Obstacle | reason: Str {
+  retired          | "it's retired"
   random_range     | "it needs a random number that the range doesn't have"
   ceiling          | "the ceiling leaves it no slot"
   not_listed       | "no table gives or rolls it"
@@ -28,8 +29,10 @@ pub fn is_reachable(chain: Chain, prize: PrizeId) -> Bool {
 // Returns none if the prize can be reached. `fair` has the states with perfect random numbers.
 pub fn obstacle(script: Script, chain: Chain, fair: Chain?, prize: PrizeId) -> Obstacle? {
   claim (result is none) == is_reachable(chain, prize)
+  claim if result is some(why) { (why is :retired) == script.retired.has(prize) }
 
   if is_reachable(chain, prize) { return none }
+  if script.retired.has(prize) { return :retired }
   if fair is some(states) and is_reachable(states, prize) { return :random_range }
   for id, owner in script.prizes {
     if owner.table is some(table) and is_cut_off(chain, id, table, prize) { return :ceiling }

@@ -46,6 +46,19 @@ test "the random range comes before the ceiling, and the ceiling before the rest
   ) == :ceiling
 }
 
+test "being retired takes the place of any other reason" {
+  tables = each(
+    "random 0..0 modulo; table t; 1 give a; 1 give b",
+    "table t; ceiling 1; 1 give a; 1 give b",
+    "table t; 1 give a; table b; 1 give a",
+    "table t; 1 give a; table u; 1 give b",
+    "table t; 1 give a; 0 give b",
+    "table t; 1 give a; after 5 misses of a give b",
+  )
+
+  expect why("{tables}; retired b", "b") == :retired
+}
+
 test "a prize can be reached by a guarantee alone, or only once an entry is avoided" {
   expect why("table t; 1 give a; 0 give b; after 50 misses give b", "b") is none
   expect why("random 0..3 modulo; table t; avoid last 1; 9 give a; 1 give b", "b") is none

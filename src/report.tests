@@ -65,6 +65,12 @@ test "an unreachable reward is a problem" {
     .ends_with("\nUNREACHABLE\nb: its weight is 0\n\n1 problem found.\n")
 }
 
+test "a retired prize that players can still get isn't called unreachable" {
+  rest = each("1 give b", "after 2 misses give b", "after 2 misses raise b by 1 up to 2")
+  tables = "table t; 1 give a; 0 give b; {rest}"
+  expect report_on("{tables}; retired {each("b", "t")}") == report_on(tables)
+}
+
 test "shown odds are compared with the real ones" {
   report = report_on("""
     table t; 1 give sword; 1 give coins; after 1 miss give sword
