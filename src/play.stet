@@ -85,3 +85,26 @@ pub proof fn Play.goes_on(self, script: Script, turn: Turn) {
   claim @then(turn).is_possible(script)
     == (@is_possible(script) and turn.can_follow(script, @memory()))
 }
+
+// A player can do just the same things whichever prizes are retired.
+proof fn Play.ignores_retired(self, a: Script, b: Script) {
+  require a.differs_only_in_retired(b)
+  claim @is_possible(a) == @is_possible(b)
+  decreases @turns.size
+
+  if @turns.last() is some(last) {
+    @without_last().ignores_retired(a, b)
+    attempt.retiring_changes_no_attempt(a, b, @without_last().memory(), last.path)
+  }
+}
+
+// The verdicts on promises, the worst waits and the unreachable prizes are claimed in these terms.
+pub proof fn retiring_changes_no_wait(a: Script, b: Script, prize: PrizeId, count: Int) {
+  require a.differs_only_in_retired(b)
+  claim can_get(a, prize) == can_get(b, prize)
+  claim can_go_without(a, prize, count) == can_go_without(b, prize, count)
+
+  prove every play: Play { play.is_possible(a) == play.is_possible(b) } by {
+    play.ignores_retired(a, b)
+  }
+}

@@ -56,6 +56,10 @@ pub data Script {
   retired: List<PrizeId>,  // the prizes that are meant to be unreachable
 }
 
+pub spec fn Script.differs_only_in_retired(self, other: Script) -> Bool {
+  other == Script { ..self, retired: other.retired }
+}
+
 // Everything that a roll of this table might pick, whatever the odds.
 pub fn Table.picks(self) -> List<PrizeId> {
   @entries.map(entry => entry.prize) + @guarantees.map(rule => rule.prize)

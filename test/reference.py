@@ -22,6 +22,7 @@ MAX_STATES = 24  # The reference is too slow for more. test/largest.sh has the l
 HORIZON = 40
 VERDICTS = {"guaranteed", "broken", "exact", "rounded", "overstated", "understated", "exit 0", "exit 1"}
 CLIMB_VERDICTS = {"peak", "unused", "ceiling", "random_range"}
+RETIRED_VERDICTS = {"retired", "retired but reachable"}
 
 
 def random_table(rng, below):
@@ -67,6 +68,20 @@ def write(tables, dice):
         lines += [f"after {n} misses of {' or '.join(hits)} {pick(prize)}" for n, hits, prize in table["guarantees"]]
         if table["avoid"]:
             lines.append("avoid all" if table["avoid"] == "all" else f"avoid last {table['avoid']}")
+    return "\n".join(lines)
+
+
+def random_retired(rng, tables):
+    names = set(tables)
+    for table in tables.values():
+        names.update(line[-1] for line in table["entries"] + table["guarantees"])
+    return [name for name in sorted(names) if rng.random() < 0.5]
+
+
+def with_retired(rng, text, retired):
+    lines = text.split("\n")
+    for name in retired:
+        lines.insert(rng.randint(0, len(lines)), f"retired {name}")
     return "\n".join(lines)
 
 
@@ -156,8 +171,10 @@ def expected_climbs(tables, dice, rolls):
             yield {"name": prize, "table": name, **found}
 
 
-def expected_obstacle(tables, rolls, fair, prize):
-    """Returns None for any reason but these two."""
+def expected_obstacle(tables, rolls, fair, retired, prize):
+    """Returns None for any reason but these three."""
+    if prize in retired:
+        return "retired"
     if any(prize in names for state in fair for _, names, _ in state):
         return "random_range"
     for name, memory in rolls:
@@ -279,7 +296,7 @@ def run(text, *options):
     return done.returncode, done.stdout
 
 
-def compare(rng, verdicts, has_climbs):
+def compare(rng, verdicts, has_climbs, has_retired):
     """Returns False if the game that it drew is too large. Adds the verdicts that came up to the set."""
     names = TABLES[:rng.randint(1, 3)]
     tables = {name: random_table(rng, names[at + 1:]) for at, name in enumerate(names)}
@@ -296,7 +313,9 @@ def compare(rng, verdicts, has_climbs):
     told = [f"promise {name} within {within}" for name, within in promises]
     told += [f"shown {name} {written}{' at first' * (basis == 'first_attempt')}" for name, written, basis in listings]
     above = rng.randint(0, len(told))
-    text = "\n".join([*told[:above], write(tables, dice), *told[above:]])
+    unlabeled = "\n".join([*told[:above], write(tables, dice), *told[above:]])
+    retired = random_retired(rng, tables) if has_retired else []
+    text = with_retired(rng, unlabeled, retired)
 
     def check(got, expected):
         assert got == expected, f"\n{text}\n     got {got}\nexpected {expected}"
@@ -305,7 +324,7 @@ def compare(rng, verdicts, has_climbs):
     report = json.loads(output)
     check(report["states"], len(states))
 
-    named = [word for word in dict.fromkeys(text.split()) if word in figures]
+    named = [word for word in dict.fromkeys(unlabeled.split()) if word in figures]
     check([prize["name"] for prize in report["prizes"]], named)
     for name, prize in zip(named, report["prizes"]):
         bias = {"long_run_without_bias": str(long_run(fair, name))} if dice else {}
@@ -314,9 +333,9 @@ def compare(rng, verdicts, has_climbs):
     unreachable = [name for name in named if figures[name]["ever"] == "0"]
     check([lost["name"] for lost in report["unreachable"]], unreachable)
     rolls = open_rolls(tables, states, memories)
-    obstacles = [expected_obstacle(tables, rolls, fair, name) for name in unreachable]
+    obstacles = [expected_obstacle(tables, rolls, fair, retired, name) for name in unreachable]
     reasons = [lost["obstacle"] for lost in report["unreachable"]]
-    check([reason if reason in ("random_range", "ceiling") else None for reason in reasons], obstacles)
+    check([reason if reason in ("retired", "random_range", "ceiling") else None for reason in reasons], obstacles)
 
     climbs = list(expected_climbs(tables, dice, rolls))
     check(report.get("climbs"), climbs or None)
@@ -332,8 +351,8 @@ def compare(rng, verdicts, has_climbs):
 
     check(report["shown"], [expected_listing(figures, *listing) for listing in listings])
     agreements = [listing["agreement"] for listing in report["shown"]]
-    problems = len(unreachable) + kept.count(False) + agreements.count("overstated") + agreements.count("understated")
-    problems += uses.count("unused")
+    problems = kept.count(False) + agreements.count("overstated") + agreements.count("understated")
+    problems += uses.count("unused") + len(set(unreachable) - set(retired))
     check((report["problems"], code), (problems, 1 if problems else 0))
 
     text_code, output = run(text)
@@ -347,13 +366,19 @@ def compare(rng, verdicts, has_climbs):
     verdicts.update(agreements, ["guaranteed" if is_kept else "broken" for is_kept in kept], [f"exit {code}"])
     if has_climbs:
         verdicts.update(uses, filter(None, obstacles))
+    if set(retired) - set(unreachable):
+        verdicts.add("retired but reachable")
     return True
 
 
 rng = random.Random(1)
-for has_climbs, wanted in [(False, VERDICTS), (True, VERDICTS | CLIMB_VERDICTS)]:
+for has_climbs, has_retired, wanted in [
+    (False, False, VERDICTS),
+    (True, False, VERDICTS | CLIMB_VERDICTS),
+    (True, True, VERDICTS | CLIMB_VERDICTS | RETIRED_VERDICTS),
+]:
     games_left = int(sys.argv[1]) if len(sys.argv) > 1 else 100
     verdicts = set()
     while games_left:
-        games_left -= compare(rng, verdicts, has_climbs)
+        games_left -= compare(rng, verdicts, has_climbs, has_retired)
     assert verdicts == wanted, f"no game had {wanted - verdicts}"

@@ -5,6 +5,7 @@ from fractions import Fraction
 from itertools import count, groupby
 
 REASONS = {
+    "retired": "it's retired",
     "random_range": "it needs a random number that the range doesn't have",
     "ceiling": "the ceiling leaves it no slot",
     "not_listed": "no table gives or rolls it",
