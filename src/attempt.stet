@@ -1,6 +1,4 @@
 // The rules of one attempt: how it can go, and what the game remembers afterward.
-part proofs/attempt
-
 import big { Nat }
 import ./climbing
 import ./dice { Generator }

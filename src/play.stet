@@ -86,16 +86,10 @@ pub proof fn Play.goes_on(self, script: Script, turn: Turn) {
     == (@is_possible(script) and turn.can_follow(script, @memory()))
 }
 
-// A player can do just the same things whichever prizes are retired.
-proof fn Play.ignores_retired(self, a: Script, b: Script) {
+pub proof fn retiring_changes_no_attempt(a: Script, b: Script, memory: Memory, path: Path) {
   require a.differs_only_in_retired(b)
-  claim @is_possible(a) == @is_possible(b)
-  decreases @turns.size
-
-  if @turns.last() is some(last) {
-    @without_last().ignores_retired(a, b)
-    attempt.retiring_changes_no_attempt(a, b, @without_last().memory(), last.path)
-  }
+  claim attempt.chance_of(a, memory, path) == attempt.chance_of(b, memory, path)
+  claim attempt.remember(a, memory, path) == attempt.remember(b, memory, path)
 }
 
 // The verdicts on promises, the worst waits and the unreachable prizes are claimed in these terms.
@@ -107,4 +101,12 @@ pub proof fn retiring_changes_no_wait(a: Script, b: Script, prize: PrizeId, coun
   prove every play: Play { play.is_possible(a) == play.is_possible(b) } by {
     play.ignores_retired(a, b)
   }
+}
+
+proof fn Play.ignores_retired(self, a: Script, b: Script) {
+  require a.differs_only_in_retired(b)
+  claim @is_possible(a) == @is_possible(b)
+  decreases @turns.size
+
+  if not @turns.is_empty() { @without_last().ignores_retired(a, b) }
 }
