@@ -46,6 +46,10 @@ printf 'table t\nafter 99 misses give a\nafter 49 misses give b\n1 give a\n2 giv
 "$PROGRAM" two > out
 expect_line '^b .* 51$'
 
+{ printf 'table t\n1 give coins\n'; seq 8000 | sed 's/.*/0 give r&/'; seq 8000 | sed 's/^/retired r/'; } > seasons
+"$PROGRAM" seasons > out
+expect_line "^r8000: it's retired"
+
 printf 'table t\n1 give coins\nafter 20000 misses give sword\n' > counter
 expect_refusal counter
 
