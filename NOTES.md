@@ -45,9 +45,7 @@
   before it.
 - A prize written as 0, whose climb only raises it while a guarantee is due, has the reason "its
   weight is 0". Its climb is listed as UNUSED.
-- An unreachable prize that's retired has the reason "it's retired", and isn't counted as a problem.
-- Any table may be retired, even the first or one that nothing rolls. A reward may be if an entry or
-  a guarantee gives it. Nothing may be retired twice.
+- Any table may be retired, even the first or one that nothing rolls.
 - A name in a `promise` or `shown` line that no table has is reported as an unreachable reward.
 - A table other than the first that nothing rolls is reported as unreachable.
 - A percentage that's exactly half of its last digit from the real odds passes, on either side.

@@ -98,6 +98,7 @@ first table, and ends with one reward.
 | `random 0..MAX modulo`, `random 0..MAX scaled` | Each roll draws one number `r` in that range, and takes slot `r % total` or `r * total / (MAX + 1)`. The entries that aren't left out fill the slots in order, up to any ceiling. Without this line, the numbers are perfect. |
 | `promise NAME within N` | Players are told that any N attempts in a row have this reward or table. |
 | `shown NAME 1.5%`, `shown NAME 1/200 at first` | The odds that players are shown, for the long run or a first attempt. A percentage may be rounded to its last digit, except 0% and 100%. A fraction has to be exact. |
+| `retired NAME` | This reward or table is unreachable on purpose, as described below. |
 
 The random numbers are taken to be independent, and even over their range. Patterns within a
 particular generator aren't modeled.
@@ -145,6 +146,17 @@ The peak is the best chance, bias included, that a roll of that table picks the 
 that a player can make while it's raised and no guarantee is due. The count is the least that has
 it. If no such roll can pick the entry, the climb is UNUSED, which is a problem.
 
+## Retired prizes
+To keep a prize in the file for next season, set its weight to 0 and write `retired NAME` anywhere.
+It's then listed under UNREACHABLE as `NAME: it's retired`, in place of any other reason, and that
+isn't counted as a problem. In the JSON, its `obstacle` is `retired`.
+
+- The line is only a label. It changes no roll, and the prize keeps its rows and its place. So **a
+  retired prize that players can still get isn't listed or flagged,** as when its guarantee is left in.
+- It covers only its own name. The prizes inside a retired table each need their own line.
+- A promise, shown odds or a climb of a retired prize can still be a problem.
+- NAME has to be a table, or a reward that an entry or a guarantee gives, and is retired only once.
+
 ## Options and exit codes
 | Option | |
 |-|-|
@@ -153,9 +165,9 @@ it. If no such roll can pick the entry, the climb is UNUSED, which is a problem.
 | `--horizon N` | How many attempts to follow unlucky players for, 1,000,000 by default. |
 
 The file may be `-`, for standard input. The exit code is 0 if all is well, 1 for a broken promise,
-wrong shown odds, an unreachable prize or an unused climb, 2 for bad input, 3 if the tables are
-refused as too large, and 4 if the report couldn't be solved or written, as when Go runs out of
-memory. It's also 2 if the Go half can't start.
+wrong shown odds, an unused climb or an unreachable prize that isn't retired, 2 for bad input, 3 if
+the tables are refused as too large, and 4 if the report couldn't be solved or written, as when Go
+runs out of memory. It's also 2 if the Go half can't start.
 
 The allowance limits states, and not time or memory. Those grow with the length of the exact answers,
 and with the number of prizes:
@@ -207,11 +219,14 @@ by the tables' rules. They cover the runs that finish, and don't rule out a pani
 - Tables with more states than the allowance are refused, and get no report. No others are said to
   have too many, though the same tables without their bias may. The search never keeps more
   states than the allowance.
-- A prize is listed as unreachable exactly when no player can ever get it.
+- A prize is listed as unreachable exactly when no player can ever get it. Its reason is that it's
+  retired exactly when the tables retire it.
+- Retiring a prize changes no attempt's chances or what the game remembers after it. Nor does it
+  change which prizes can be had, a worst wait, or whether a promise is kept.
 - Shown odds are compared with the right prize's figure, and get the right verdict for it. 0% and
   100% pass only if they're equal to it.
 - A run that writes its report counts as a success exactly when the findings have no broken promise,
-  wrong shown odds, unreachable prize or unused climb.
+  wrong shown odds, unused climb, or unreachable prize that isn't retired.
 - A percentile's count is never past the horizon, and the number after a `>` is the horizon.
 - A fraction's arithmetic, order and text are exact, and it's always in lowest terms.
 - A decimal or a percentage with no `~` reads as exactly the fraction that it was written from. One
@@ -220,7 +235,7 @@ by the tables' rules. They cover the runs that finish, and don't rule out a pani
 **Checked on every run,** by checks that are proved to be enough. If one fails, there's no report.
 - A promise is called guaranteed exactly when no player, at any time, can miss the prize that many
   times in a row. The worst wait is the least limit for which that holds. A run only counts as a
-  success if every promise holds and every prize can be had.
+  success if every promise holds and every prize can be had or is retired.
 - Merging the states that act alike changes no new player's chance of still waiting. From there it's
   proved that a percentile's count is the first that's enough, and that the number after a `>` isn't.
 - An answer from Go is used only if it satisfies every equation exactly. Nothing is proved of the Go
@@ -233,12 +248,15 @@ by the tables' rules. They cover the runs that finish, and don't rule out a pani
   changes nothing. Each is tried at every place in a file that has every kind of line.
 - That the equations are the right ones, on merged states too. The long-run odds, the bias, the mean,
   the share who never get a prize, and whether a percentile is `never` all rest on that.
+- That a `retired` line changes nothing else that's read, such as the order of the prizes, and that
+  the other figures and the verdicts on shown odds and climbs stay the same.
 - That a near tie in a percentile is settled quickly, and that a crash in Go ends with no report.
 - The refusals for too many rolls, for deep nesting, and for the tables without their bias.
-- The example of a broken promise, the reason why a prize is unreachable, and the order of the climbs.
+- The example of a broken promise, why a prize that isn't retired is unreachable, and the order of the
+  climbs.
 - Putting each finding in its place in the reports, the `up` and `down` figures, and the exit codes.
 
 The states are compared with a plain model on generated games. test/reference.py is a separate slow
-implementation, which draws games with climbs, ceilings, promises and shown odds. It checks the
-JSON's figures and verdicts, replays each example, and checks that the text report says the same,
-line by line.
+implementation, which draws games with climbs, ceilings, promises, shown odds and retired prizes. It
+checks the JSON's figures and verdicts, replays each example, and checks that the text report says
+the same, line by line.
