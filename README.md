@@ -191,70 +191,66 @@ random numbers needs over 9 GB. Even a refusal takes about a megabyte for each t
 repeats.
 
 ## What's proved, checked and tested
-Apart from the first two, the proofs begin with the tables as they were read, and most end with the
-findings that both reports are written from (`audit.run`). src/play.stet says what a player can do,
-by the tables' rules. They cover the runs that finish, and don't rule out a panic or a very long run.
+The proofs are about the tables as they were read, and the findings that both reports are written
+from. Reading each statement and laying out the reports are only tested. So are **the long-run odds,
+the bias, the mean, the share who never get a prize, and a percentile of `never`.** The proofs don't
+rule out a panic or a very long run. src/play.stet says what they take a player to be able to do.
 
 **Proved:**
-- Splitting the file into statements drops nothing from a line but a comment whose `#` begins the
-  line or follows a space or a tab.
-- That step refuses a file exactly when a line has a misplaced first `#`, an invisible character
-  outside its comment, or a stray line break. Which characters those are is only tested.
+- Nothing is dropped from a line but a comment, whose `#` begins the line or follows a space or a tab.
+- A file is refused for misleading text exactly when a line has a misplaced first `#`, an invisible
+  character outside its comment, or a stray line break. Which characters those are is only tested.
 - The outcomes from every state add to exactly one, and each has a chance above 0.
-- A roll gives each pick just the random numbers that land on its slots, for both kinds of
-  reduction. Each way that an attempt can go has the product of its rolls' chances, so none that's
-  possible is dropped. The first-attempt odds are the sum of those that have the prize.
-- A guarantee that's due decides its roll, avoided picks are left out, and an attempt moves the
-  counters and histories of the tables that it rolled. That no two rules share a counter or a
-  history is part of reading the file, and only tested.
+- An entry gets just the random numbers that land on its slots, with both `modulo` and `scaled`.
+- Every way that an attempt can go is counted, with the product of its rolls' chances. A prize's
+  first-attempt odds are the sum of the ways that have it.
+- The first guarantee that's due decides its roll, and avoided picks are left out. An attempt moves
+  the counters and histories of just the tables that it rolled.
 - A climbing entry has the weight given above. It never falls on a miss, never passes its limit, and
   is its written weight while its count is below N. Stopping the count changes no later weight.
-  Finding a climb's entry, and taking the lower of MAX and the ceiling as its limit, are part of
-  reading the file, and only tested.
 - A roll keeps just the slots below its table's ceiling, so it never has more.
-- Every climb is in the findings. Some player can make a roll that has its peak and count, and nobody
-  can make a better one, or as good a one at a lower count, while it's raised and no guarantee is
-  due. It's called unused exactly when no such roll can pick its entry.
+- Every climb gets its true peak and count, and is called unused exactly when no player can draw it
+  while it's raised and no guarantee is due.
 - The states are exactly those that a player can reach, each once.
-- Tables with more states than the allowance are refused, and get no report. No others are said to
-  have too many, though the same tables without their bias may. The search never keeps more
-  states than the allowance.
-- A prize is listed as unreachable exactly when no player can ever get it. Its reason is that it's
-  retired exactly when the tables retire it.
-- Retiring a prize changes no attempt's chances or what the game remembers after it. Nor does it
+- Tables with more states than the allowance are refused, and the search stops at the allowance.
+  Tables that fit it can still be refused: for too many rolls, for deep nesting, or because they don't
+  fit without their bias. Those three refusals are only tested.
+- A prize is listed as unreachable exactly when no player can ever get it. It's then called retired
+  exactly when the tables retire it. The other reasons are only tested.
+- Retiring a prize changes no attempt's chances and nothing that the game remembers. Nor does it
   change which prizes can be had, a worst wait, or whether a promise is kept.
-- Shown odds are compared with the right prize's figure, and get the right verdict for it. 0% and
-  100% pass only if they're equal to it.
-- A run that writes its report counts as a success exactly when the findings have no broken promise,
-  wrong shown odds, unused climb, or unreachable prize that isn't retired.
+- Shown odds get the right verdict for the odds that were found for their prize, and 0% and 100% pass
+  only if they're equal to those. Without `at first`, those are long-run odds, which are only tested.
+- A run that writes its report counts as a success exactly when it found no broken promise, wrong
+  shown odds, unused climb, or unreachable prize that isn't retired.
 - A percentile's count is never past the horizon, and the number after a `>` is the horizon.
-- A fraction's arithmetic, order and text are exact, and it's always in lowest terms.
-- A decimal or a percentage with no `~` reads as exactly the fraction that it was written from. One
-  with a `~` doesn't, has at least six significant digits, and is within half of its last.
+- Fractions are worked out, compared and written exactly, and are always in lowest terms.
+- A decimal or a percentage with no `~` is exactly the fraction that it stands for. One with a `~`
+  isn't: it has at least six significant digits, and is off by at most half of the last.
 
 **Checked on every run,** by checks that are proved to be enough. If one fails, there's no report.
 - A promise is called guaranteed exactly when no player, at any time, can miss the prize that many
   times in a row. The worst wait is the least limit for which that holds. A run only counts as a
   success if every promise holds and every prize can be had or is retired.
-- Merging the states that act alike changes no new player's chance of still waiting. From there it's
-  proved that a percentile's count is the first that's enough, and that the number after a `>` isn't.
+- A percentile's count is the fewest attempts in which at least that share of new players gets the
+  prize. After a `>`, that many attempts aren't enough.
 - An answer from Go is used only if it satisfies every equation exactly. Nothing is proved of the Go
   code itself.
 
-**Only tested:**
-- Reading each statement, including the limit on digits, a shown figure and how far it may have been
-  rounded, and the line and wording of each message.
+**Only tested,** besides what's named above:
+- That Go is given the right equations. The figures named at the top of this section rest on that.
+- All that's part of reading a statement: the limit on digits, how far a shown figure may have been
+  rounded, which entry a climb raises, that its limit is the lower of MAX and the ceiling, that no two
+  rules share a counter or a history, and the line and wording of each message.
 - That putting an invisible character or a line break into a good file either gets it refused or
   changes nothing. Each is tried at every place in a file that has every kind of line.
-- That the equations are the right ones, on merged states too. The long-run odds, the bias, the mean,
-  the share who never get a prize, and whether a percentile is `never` all rest on that.
 - That a `retired` line changes nothing else that's read, such as the order of the prizes, and that
   the other figures and the verdicts on shown odds and climbs stay the same.
-- That a near tie in a percentile is settled quickly, and that a crash in Go ends with no report.
-- The refusals for too many rolls, for deep nesting, and for the tables without their bias.
-- The example of a broken promise, why a prize that isn't retired is unreachable, and the order of the
-  climbs.
-- Putting each finding in its place in the reports, the `up` and `down` figures, and the exit codes.
+- That a near tie in a percentile is settled quickly. An exact tie can take a very long time, and so
+  can a prize that exactly 50%, 10% or 1% of players never get.
+- That a crash in Go ends with no report.
+- The example of a broken promise, the order of the climbs, the `up` and `down` figures, and the exit
+  codes.
 
 The states are compared with a plain model on generated games. test/reference.py is a separate slow
 implementation, which draws games with climbs, ceilings, promises, shown odds and retired prizes. It
