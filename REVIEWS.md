@@ -87,3 +87,78 @@ README.md or NOTES.md allows each of these, and each could hurt a user.
 
 Two other named gaps did no harm: a guarantee of 20,000 with 32-bit numbers finished in 91 s, with Go
 held to 12 GB, and an exact tie in a percentile at attempt 5,000 took 47 s.
+
+## 2027-01-08, a second look, of dd2fe54
+One more bug of speed was found, and no wrong figure, verdict or exit code, and no panic. The code is
+the same as in the review above, so its bugs are still open. The times are from four cores.
+
+### Tried
+- About 14,000 random games of up to five tables and 16 states, with weights of up to 300 bits and
+  random ranges of up to 128 bits, against a copy of test/reference.py that counts slots by
+  arithmetic. Every exact figure, verdict, example and line of the report agreed, and each reason for
+  an unreachable prize was true of its tables.
+- About 50 large games for time: several tables with their own guarantees, decks or histories, soft
+  pity with a milestone reward, very rare prizes, and the banner with 200 retired prizes.
+- Control characters in messages, quotes in JSON names, UTF-16, two games in one file, and a pipe as
+  the file.
+- 24 runs at once, a run from the PATH with no other environment, and one without the Go half. An
+  interrupt or a kill during a solve left no report, and no solver running.
+
+### Bug
+**Tables with their own guarantees can take over 30 minutes if they share a reward.** Here are four
+zones, each with a rare drop that's certain by its tenth roll, and coins otherwise:
+
+```
+table drop
+  40 roll forest
+  30 roll cave
+  20 roll swamp
+  10 roll tower
+table forest
+  after 9 misses give bow
+  1 give bow
+  49 give coins
+table cave
+  after 9 misses give axe
+  1 give axe
+  29 give coins
+table swamp
+  after 9 misses give ring
+  1 give ring
+  19 give coins
+table tower
+  after 9 misses give staff
+  1 give staff
+  9 give coins
+```
+
+It should take seconds, and took 196 s. If each zone's coins get a name of their own, the same 10,000
+states take 0.3 s. The answers are short, too: the coins' long-run odds are what the four rare drops
+leave, ~88.1213%, a fraction of 47 digits over 47. The program does get that right in the end.
+
+| Zones | States | All give `coins` | Each has its own coins |
+|-|-:|-:|-:|
+| Three, weighted 50, 30 and 20, with 1 in 50, 30 and 20, after 29, 24 and 19 misses | 15,000 | 50 s | 0.3 s |
+| The four above | 10,000 | 196 s | 0.3 s |
+| Six, weighted 6 down to 1, each with 1 in 10, after 4 misses | 15,625 | over 1,800 s | 0.8 s |
+
+The last had printed nothing, and held about 3 GB, when it was stopped. README.md says that time grows
+with the length of the exact answers and with the number of prizes, and neither is large here.
+
+### For the owner to decide
+README.md allows each of these, and each could hurt a user.
+1. **Should a guarantee be flagged if its own pick can never be a hit?** Take `1 give sword`, `99 give
+   coins` and a consolation prize, `after 9 misses of sword give shard`. Once it's due it stays due,
+   so the table gives shards forever, and ~91.3517% never get a sword. The rows show that, but there
+   are 0 problems, and the exit code is 0. Unlike in question 4 above, this table does give the sword.
+   The designer had to write `of sword or shard`.
+2. **Should a climb be UNUSED if the ceiling cuts off all that it adds?** Take README.md's `wish`, and
+   put the dust's line above the phoenix's. The phoenix stays at 0.6% forever, with just the figures
+   that it has with no climb. The report says `peaks at 0.6% after 73 misses`, and finds 0 problems.
+3. **Should a percentage pass when it's twice the real odds?** With `1 give crown` and `199 give
+   coins`, `shown crown 1%` is "right when rounded, and it's really 0.5% (down 50%)". That's 0
+   problems. NOTES.md lets exactly half of the last digit pass.
+
+Soft pity with a milestone is slow as well: README.md's `wish` with `after 199 misses give token`
+takes 55 s, and 113 s with `random 0..32767 modulo`. That isn't counted as a bug, since its exact
+answers have over 45,000 digits, and README.md warns of such times.
