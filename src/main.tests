@@ -611,3 +611,90 @@ test "--json names being retired as the obstacle" with scenarios {
 
   expect_result(tables, "--json", CommandResult { stdout: "{expected}\n" })
 }
+
+test "a retired prize that a guarantee still gives is a problem" with scenarios {
+  tables = """
+    table chest
+      99 give coins
+      0 give crown
+      after 9 misses give crown
+
+    retired crown
+    """
+
+  report = """
+    Solved 10 states. A figure with ~ is rounded, and the rest are exact.
+
+    ODDS   first attempt  long run
+    coins           100%       90%
+    crown             0%       10%
+
+    ATTEMPTS NEEDED  mean  50% by  90% by  99% by  worst
+    coins               1       1       1       1      2
+    crown              10      10      10      10     10
+
+    RETIRED
+    crown: STILL AWARDED
+
+    1 problem found.
+
+    """
+
+  expect_result(tables, "", CommandResult { exit_code: 1, stdout: report })
+}
+
+test "retired tables and rewards that are still awarded are listed in the prizes' order"
+    with scenarios {
+  tables = """
+    retired sled
+    retired scarf
+    retired winter
+
+    table chest
+      3 give coins
+      0 roll winter
+      after 2 misses raise winter by 1 up to 1
+
+    table winter
+      1 give sled
+      0 give scarf
+
+    retired chest
+    promise chest within 1
+    """
+
+  report = """
+    Solved 3 states. A figure with ~ is rounded, and the rest are exact.
+
+    ODDS            first attempt   long run
+    coins                    100%  ~83.3333%
+    winter (table)             0%  ~16.6667%
+    sled                       0%  ~16.6667%
+    scarf                      0%         0%
+
+    ATTEMPTS NEEDED   mean  50% by  90% by  99% by     worst
+    coins                1       1       1       1         2
+    winter (table)       6       5      11      19  no limit
+    sled                 6       5      11      19  no limit
+    scarf            never   never   never   never  no limit
+
+    CLIMBS
+    winter in chest: peaks at 25% after 2 misses
+
+    UNREACHABLE
+    scarf: it's retired
+
+    RETIRED
+    chest: STILL AWARDED
+    winter: STILL AWARDED
+    sled: STILL AWARDED
+
+    PROMISES
+    chest within 1: guaranteed
+
+    3 problems found.
+
+    """
+
+  expect_result(tables, "", CommandResult { exit_code: 1, stdout: report })
+}
