@@ -64,14 +64,15 @@ fn run(options: Options) -> Exit {
   // There's no other way for it to print one.
   claim never uses Stdout except [io.write_stdout]
 
-  // A run only succeeds if no player can break a promise, and every prize can be had or is retired.
+  // A run only succeeds if no player can break a promise, and players can get just the prizes that
+  // aren't retired.
   claim if succeeds and result is :success {
     last syntax.parse returned tables
       and (every promise in tables.promises {
         not can_go_without(tables, promise.prize, promise.within)
       })
       and every prize in 0..tables.prizes.size {
-        can_get(tables, prize) or tables.retired.has(prize)
+        can_get(tables, prize) == not tables.retired.has(prize)
       }
   }
 

@@ -22,7 +22,7 @@ MAX_STATES = 24  # The reference is too slow for more. test/largest.sh has the l
 HORIZON = 40
 VERDICTS = {"guaranteed", "broken", "exact", "rounded", "overstated", "understated", "exit 0", "exit 1"}
 CLIMB_VERDICTS = {"peak", "unused", "ceiling", "random_range"}
-RETIRED_VERDICTS = {"retired", "retired but reachable"}
+RETIRED_VERDICTS = {"retired", "still awarded"}
 
 
 def random_table(rng, below):
@@ -336,6 +336,8 @@ def compare(rng, verdicts, has_climbs, has_retired):
     obstacles = [expected_obstacle(tables, rolls, fair, retired, name) for name in unreachable]
     reasons = [lost["obstacle"] for lost in report["unreachable"]]
     check([reason if reason in ("retired", "random_range", "ceiling") else None for reason in reasons], obstacles)
+    still_awarded = [name for name in named if name in retired and name not in unreachable]
+    check(report.get("still_awarded"), still_awarded or None)
 
     climbs = list(expected_climbs(tables, dice, rolls))
     check(report.get("climbs"), climbs or None)
@@ -352,7 +354,7 @@ def compare(rng, verdicts, has_climbs, has_retired):
     check(report["shown"], [expected_listing(figures, *listing) for listing in listings])
     agreements = [listing["agreement"] for listing in report["shown"]]
     problems = kept.count(False) + agreements.count("overstated") + agreements.count("understated")
-    problems += uses.count("unused") + len(set(unreachable) - set(retired))
+    problems += uses.count("unused") + len(set(unreachable) - set(retired)) + len(still_awarded)
     check((report["problems"], code), (problems, 1 if problems else 0))
 
     text_code, output = run(text)
@@ -366,8 +368,8 @@ def compare(rng, verdicts, has_climbs, has_retired):
     verdicts.update(agreements, ["guaranteed" if is_kept else "broken" for is_kept in kept], [f"exit {code}"])
     if has_climbs:
         verdicts.update(uses, filter(None, obstacles))
-    if set(retired) - set(unreachable):
-        verdicts.add("retired but reachable")
+    if still_awarded:
+        verdicts.add("still awarded")
     return True
 
 

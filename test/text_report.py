@@ -106,6 +106,7 @@ def expected_rows(report, first_table, written_chances):
     sections = {
         "CLIMBS": list(map(climb_line, report.get("climbs", []))),
         "UNREACHABLE": [f"{lost['name']}: {REASONS[lost['obstacle']]}" for lost in report["unreachable"]],
+        "RETIRED": [f"{name}: STILL AWARDED" for name in report.get("still_awarded", [])],
         "PROMISES": [line for each in report["promises"] for line in promise_lines(each, prizes[each["name"]])],
         "SHOWN TO PLAYERS": list(map(listing_line, report["shown"], written_chances)),
     }
