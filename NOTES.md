@@ -1,9 +1,7 @@
 # Notes
 
 ## Open questions
-- Should it be a problem if players can still get a retired prize, as when its weight is 0 but its
-  guarantee was left in? The ticket lists every retired prize under UNREACHABLE, but rule 5 forbids
-  that for this one. So it isn't listed or counted, and its `retired` line changes nothing.
+None.
 
 ## Rules that must always hold
 1. The outcomes from every state add to exactly one.
@@ -20,6 +18,8 @@
    whenever its count is below N.
 10. No roll has more slots than its table's ceiling.
 11. A `retired` line changes no odds, no wait, and no verdict on a promise, shown odds or a climb.
+12. Every retired prize is listed exactly once: as still awarded if any player can get it, and
+    otherwise as unreachable. A run with one still awarded never exits with 0.
 
 ## Other rules
 - The tables have the command's own format, which README.md gives. An attempt gives exactly one

@@ -151,8 +151,11 @@ To keep a prize in the file for next season, set its weight to 0 and write `reti
 It's then listed under UNREACHABLE as `NAME: it's retired`, in place of any other reason, and that
 isn't counted as a problem. In the JSON, its `obstacle` is `retired`.
 
-- The line is only a label. It changes no roll, and the prize keeps its rows and its place. So **a
-  retired prize that players can still get isn't listed or flagged,** as when its guarantee is left in.
+If any player can still get it, as when its guarantee is left in, that's a problem, even for the first
+table. It's then listed under RETIRED as `NAME: STILL AWARDED`, and in the JSON's `still_awarded`,
+which is left out if there are none.
+
+- The line is only a label. It changes no roll, and the prize keeps its rows and its place.
 - It covers only its own name. The prizes inside a retired table each need their own line.
 - A promise, shown odds or a climb of a retired prize can still be a problem.
 - NAME has to be a table, or a reward that an entry or a guarantee gives, and is retired only once.
@@ -165,9 +168,9 @@ isn't counted as a problem. In the JSON, its `obstacle` is `retired`.
 | `--horizon N` | How many attempts to follow unlucky players for, 1,000,000 by default. |
 
 The file may be `-`, for standard input. The exit code is 0 if all is well, 1 for a broken promise,
-wrong shown odds, an unused climb or an unreachable prize that isn't retired, 2 for bad input, 3 if
-the tables are refused as too large, and 4 if the report couldn't be solved or written, as when Go
-runs out of memory. It's also 2 if the Go half can't start.
+wrong shown odds, an unused climb, an unreachable prize that isn't retired or a retired one that's
+still awarded, 2 for bad input, 3 if the tables are refused as too large, and 4 if the report couldn't
+be solved or written, as when Go runs out of memory. It's also 2 if the Go half can't start.
 
 The allowance limits states, and not time or memory. Those grow with the length of the exact answers,
 and with the number of prizes:
@@ -217,12 +220,14 @@ rule out a panic or a very long run. src/play.stet says what they take a player 
   fit without their bias. Those three refusals are only tested.
 - A prize is listed as unreachable exactly when no player can ever get it. It's then called retired
   exactly when the tables retire it. The other reasons are only tested.
+- A retired prize is listed as still awarded exactly when some player can get it. No prize is listed
+  twice.
 - Retiring a prize changes no attempt's chances and nothing that the game remembers. Nor does it
   change which prizes can be had, a worst wait, or whether a promise is kept.
 - Shown odds get the right verdict for the odds that were found for their prize, and 0% and 100% pass
   only if they're equal to those. Without `at first`, those are long-run odds, which are only tested.
 - A run that writes its report counts as a success exactly when it found no broken promise, wrong
-  shown odds, unused climb, or unreachable prize that isn't retired.
+  shown odds, unused climb, unreachable prize that isn't retired, or retired one that's still awarded.
 - A percentile's count is never past the horizon, and the number after a `>` is the horizon.
 - Fractions are worked out, compared and written exactly, and are always in lowest terms.
 - A decimal or a percentage with no `~` is exactly the fraction that it stands for. One with a `~`
@@ -231,7 +236,7 @@ rule out a panic or a very long run. src/play.stet says what they take a player 
 **Checked on every run,** by checks that are proved to be enough. If one fails, there's no report.
 - A promise is called guaranteed exactly when no player, at any time, can miss the prize that many
   times in a row. The worst wait is the least limit for which that holds. A run only counts as a
-  success if every promise holds and every prize can be had or is retired.
+  success if every promise holds, and players can get just the prizes that aren't retired.
 - A percentile's count is the fewest attempts in which at least that share of new players gets the
   prize. After a `>`, that many attempts aren't enough.
 - An answer from Go is used only if it satisfies every equation exactly. Nothing is proved of the Go

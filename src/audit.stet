@@ -17,6 +17,7 @@ pub data Audit {
   prizes: List<PrizeOdds>,  // in the order of `Script.prizes`
   climbs: List<ClimbCheck>,
   unreachable: List<Unreachable>,
+  still_awarded: List<PrizeId>,  // the retired prizes that players can get
   promises: List<PromiseCheck>,
   listings: List<ListingCheck>,
   chain: ProofOnly<Chain>,  // the states that all of this is about
@@ -67,6 +68,13 @@ pub fn run(script: Script, allowance: Allowance, horizon: Horizon) -> Audit {
     }
   }
 
+  // The other retired prizes are called still awarded, and no prize is listed twice.
+  claim if succeeds {
+    are_still_awarded(result.still_awarded, script, script.prizes.size)
+      and result.still_awarded.all_distinct(prize => prize)
+      and result.unreachable.all_distinct(lost => lost.prize)
+  }
+
   // Each prize has its true first chance, percentiles and worst wait.
   claim if succeeds {
     result.chain.script == script
@@ -93,15 +101,20 @@ pub fn run(script: Script, allowance: Allowance, horizon: Horizon) -> Audit {
 
   states = chain.explore(script, allowance)
   fair_states = with_perfect_numbers(script, allowance)
-  var prizes = List<PrizeOdds>(), unreachable = List<Unreachable>()
+  var prizes = List<PrizeOdds>(), unreachable = List<Unreachable>(), still_awarded = List<PrizeId>()
   for prize in 0..script.prizes.size {
     invariant prizes.size == prize
       and every id, each in prizes { each.is_true_of(states, id, horizon) }
     invariant are_unreachable(unreachable, script, prize)
+      and unreachable.all_distinct(lost => lost.prize)
+    invariant are_still_awarded(still_awarded, script, prize)
+      and still_awarded.all_distinct(each => each)
 
     prizes.push(odds_of(states, fair_states, prize, horizon))
     if reach.obstacle(script, states, fair_states, prize) is some(obstacle) {
       unreachable.push(Unreachable { prize, obstacle })
+    } else if script.retired.has(prize) {
+      still_awarded.push(prize)
     }
   }
 
@@ -110,6 +123,7 @@ pub fn run(script: Script, allowance: Allowance, horizon: Horizon) -> Audit {
     prizes,
     climbs: peaks.find(script, states),
     unreachable,
+    still_awarded,
     promises: script.promises.map(promise => check_promise(states, promise)),
     listings: script.listings.map(listing => check_listing(listing, prizes[listing.prize])),
     chain: proof_only(states),
@@ -120,6 +134,14 @@ pub fn run(script: Script, allowance: Allowance, horizon: Horizon) -> Audit {
 spec fn are_unreachable(listed: [Unreachable], script: Script, count: Int) -> Bool {
   every prize: PrizeId {
     listed.any(lost => lost.prize == prize) == (0 <= prize < count and not can_get(script, prize))
+  }
+}
+
+// Whether these are just the retired prizes that somebody can get, of the first `count`.
+spec fn are_still_awarded(listed: [PrizeId], script: Script, count: Int) -> Bool {
+  every prize: PrizeId {
+    listed.has(prize)
+      == (0 <= prize < count and script.retired.has(prize) and can_get(script, prize))
   }
 }
 
@@ -194,6 +216,7 @@ fn check_listing(listing: Listing, prize: PrizeOdds) -> ListingCheck {
 
 pub spec fn Audit.is_clean(self) -> Bool {
   (every lost in @unreachable { lost.obstacle is :retired })
+    and @still_awarded.is_empty()
     and (every check in @climbs { check.peak is not none })
     and (every check in @promises { check.counterexample is none })
     and every check in @listings { check.agreement is :exact | :rounded }
@@ -202,6 +225,7 @@ pub spec fn Audit.is_clean(self) -> Bool {
 // How many things the designers should look at.
 pub fn Audit.problems(self) -> Int {
   @unreachable.count(lost => lost.obstacle is not :retired)
+    + @still_awarded.size
     + @climbs.count(check => check.peak is none)
     + @promises.count(check => check.counterexample is not none)
     + @listings.count(check => not check.agreement.is_true)

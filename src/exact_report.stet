@@ -14,6 +14,7 @@ data Document {
   prizes: List<Prize>,
   climbs: List<Climb>?,  // left out if the file has none
   unreachable: List<Unreachable>,
+  still_awarded: List<Text>?,  // left out if no retired prize is
   promises: List<Promise>,
   shown: List<Listed>,
 }
@@ -56,6 +57,11 @@ pub fn text(script: Script, audit: Audit) -> Text {
     unreachable: audit.unreachable.map(lost => {
       Unreachable { name: script.prizes[lost.prize].name, obstacle: lost.obstacle }
     }),
+    still_awarded: if audit.still_awarded.is_empty() {
+      none
+    } else {
+      names(script, audit.still_awarded)
+    },
     promises: audit.promises.map(check => promise(script, check)),
     shown: audit.listings.map(check => listing(script, check)),
   }
@@ -110,8 +116,8 @@ fn promise(script: Script, check: PromiseCheck) -> Promise {
   }
 }
 
-fn names(script: Script, rewards: [PrizeId]) -> List<Text> {
-  rewards.map(id => script.prizes[id].name)
+fn names(script: Script, prizes: [PrizeId]) -> List<Text> {
+  prizes.map(id => script.prizes[id].name)
 }
 
 fn listing(script: Script, check: ListingCheck) -> Listed {

@@ -19,6 +19,7 @@ pub fn text(script: Script, audit: Audit) -> Text {
     waits(script, audit),
     section("CLIMBS", audit.climbs.map(check => climb(script, check))),
     unreachable(script, audit),
+    section("RETIRED", audit.still_awarded.map(id => "{script.prizes[id].name}: STILL AWARDED")),
     promises(script, audit),
     section("SHOWN TO PLAYERS", audit.listings.map(check => comparison(script, check))),
     "{audit.problems().with_noun("problem", "problems")} found.\n",

@@ -65,10 +65,12 @@ test "an unreachable reward is a problem" {
     .ends_with("\nUNREACHABLE\nb: its weight is 0\n\n1 problem found.\n")
 }
 
-test "a retired prize that players can still get isn't called unreachable" {
+test "a retired prize that players can still get is a problem, and isn't called unreachable" {
   rest = each("1 give b", "after 2 misses give b", "after 2 misses raise b by 1 up to 2")
   tables = "table t; 1 give a; 0 give b; {rest}"
-  expect report_on("{tables}; retired {each("b", "t")}") == report_on(tables)
+  name = each("b", "t")
+  ending = "RETIRED\n{name}: STILL AWARDED\n\n1 problem"
+  expect report_on("{tables}; retired {name}") == report_on(tables).replace("0 problems", ending)
 }
 
 test "shown odds are compared with the real ones" {

@@ -71,10 +71,13 @@ def write(tables, dice):
     return "\n".join(lines)
 
 
-def random_retired(rng, tables):
+def random_retired(rng, tables, figures):
+    """Some games retire just what nobody can get, since a random choice nearly always is a problem."""
     names = set(tables)
     for table in tables.values():
         names.update(line[-1] for line in table["entries"] + table["guarantees"])
+    if rng.random() < 0.3:
+        return [name for name in sorted(names) if figures[name]["ever"] == "0"]
     return [name for name in sorted(names) if rng.random() < 0.5]
 
 
@@ -314,7 +317,7 @@ def compare(rng, verdicts, has_climbs, has_retired):
     told += [f"shown {name} {written}{' at first' * (basis == 'first_attempt')}" for name, written, basis in listings]
     above = rng.randint(0, len(told))
     unlabeled = "\n".join([*told[:above], write(tables, dice), *told[above:]])
-    retired = random_retired(rng, tables) if has_retired else []
+    retired = random_retired(rng, tables, figures) if has_retired else []
     text = with_retired(rng, unlabeled, retired)
 
     def check(got, expected):
