@@ -698,3 +698,98 @@ test "retired tables and rewards that are still awarded are listed in the prizes
 
   expect_result(tables, "", CommandResult { exit_code: 1, stdout: report })
 }
+
+test "a climb whose gain is all past the ceiling is unused" with scenarios {
+  tables = """
+    table wish
+      ceiling 10000
+      9940 give dust
+      60 give phoenix
+      after 73 misses raise phoenix by 600
+    """
+
+  report = """
+    Solved 90 states. A figure with ~ is rounded, and the rest are exact.
+
+    ODDS     first attempt  long run
+    dust             99.4%     99.4%
+    phoenix           0.6%      0.6%
+
+    ATTEMPTS NEEDED      mean  50% by  90% by  99% by     worst
+    dust             ~1.00604       1       1       1  no limit
+    phoenix          ~166.667     116     383     766  no limit
+
+    CLIMBS
+    phoenix in wish: UNUSED, since raising it never improves its chance
+
+    1 problem found.
+
+    """
+
+  expect_result(tables, "", CommandResult { exit_code: 1, stdout: report })
+}
+
+test "--json has a climb that the bias undoes, and a prize that's still awarded" with scenarios {
+  tables = """
+    random 0..3 modulo
+
+    table nest
+      3 give twig
+      1 give egg
+      after 1 miss raise egg by 1 up to 2
+
+    retired egg
+    """
+
+  expected = [
+    `{"states":2,"problems":2,"prizes":[{"name":"nest","is_table":true,"first_attempt":"1",`,
+    `"long_run":"1","long_run_without_bias":"1","ever":"1","mean_attempts":"1",`,
+    `"percentiles":[{"percent":50,"attempts":1},{"percent":90,"attempts":1},{"percent":99,`,
+    `"attempts":1}],"worst_attempts":1},`,
+    `{"name":"twig","is_table":false,"first_attempt":"3/4","long_run":"3/4",`,
+    `"long_run_without_bias":"15/23","ever":"1","mean_attempts":"4/3",`,
+    `"percentiles":[{"percent":50,"attempts":1},{"percent":90,"attempts":2},{"percent":99,`,
+    `"attempts":4}]},`,
+    `{"name":"egg","is_table":false,"first_attempt":"1/4","long_run":"1/4",`,
+    `"long_run_without_bias":"8/23","ever":"1","mean_attempts":"4","percentiles":[{"percent":50,`,
+    `"attempts":3},{"percent":90,"attempts":9},{"percent":99,"attempts":17}]}],`,
+    `"climbs":[{"name":"egg","table":"nest"}],"unreachable":[],"still_awarded":["egg"],`,
+    `"promises":[],"shown":[]}`,
+  ].join("")
+
+  expect_result(tables, "--json", CommandResult { exit_code: 1, stdout: "{expected}\n" })
+}
+
+test "a climb passes if it only gains while another entry is avoided" with scenarios {
+  tables = """
+    table chest
+      ceiling 4
+      avoid last 1
+      2 give coins
+      1 give ore
+      1 give gem
+      after 1 miss raise gem by 1 up to 2
+    """
+
+  report = """
+    Solved 4 states. A figure with ~ is rounded, and the rest are exact.
+
+    ODDS   first attempt  long run
+    coins            50%     37.5%
+    ore              25%       25%
+    gem              25%     37.5%
+
+    ATTEMPTS NEEDED  mean  50% by  90% by  99% by     worst
+    coins            1.85       1       3       6  no limit
+    ore              3.25       2       6      12  no limit
+    gem              2.25       2       4       6  no limit
+
+    CLIMBS
+    gem in chest: peaks at ~66.6667% after 1 miss
+
+    0 problems found.
+
+    """
+
+  expect_result(tables, "", CommandResult { stdout: report })
+}
