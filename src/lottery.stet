@@ -28,6 +28,10 @@ pub spec fn Chance.times(self, other: Chance) -> Chance {
   Chance { top: @top * other.top, bottom: @bottom * other.bottom }
 }
 
+pub spec fn Chance.is_below(self, other: Chance) -> Bool {
+  @top * other.bottom < other.top * @bottom
+}
+
 // Whether a draw has this value with exactly this chance.
 pub spec fn Lottery.gives(self, value: T, chance: Chance) -> Bool {
   weight_for(@tickets, value) * chance.bottom == chance.top * @total.value()

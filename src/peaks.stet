@@ -30,6 +30,21 @@ spec fn chance_in(script: Script, table: Table, climb: Climb, memory: Memory) ->
   attempt.pick_chance(table, memory, script.generator, climb.entry.prize)
 }
 
+// The chance in the same roll, if only this entry went back to its written weight.
+spec fn written_chance_in(script: Script, table: Table, climb: Climb, memory: Memory) -> Chance {
+  others = table.climbs.filter(other => other.entry != climb.entry)
+  chance_in(script, Table { ..table, climbs: others }, climb, memory)
+}
+
+// Whether the climb improves its entry's chance in some roll that a player can make.
+spec fn helps_someone(script: Script, id: PrizeId, table: Table, climb: Climb) -> Bool {
+  any memory: Memory {
+    is_raised_roll(script, id, table, climb, memory)
+      and written_chance_in(script, table, climb, memory)
+        .is_below(chance_in(script, table, climb, memory))
+  }
+}
+
 // Whether this is the peak's chance and count.
 spec fn is_at(peak: Peak, chance: Chance, misses: Int) -> Bool {
   chance.top > 0 and peak.chance.is_ratio(chance.top, chance.bottom) and peak.misses == misses
@@ -46,6 +61,7 @@ spec fn is_under(peak: Peak?, chance: Chance, misses: Int) -> Bool {
 pub spec fn ClimbCheck.is_true_of(self, script: Script) -> Bool {
   table = script.prizes.get(@table)?.table else return false
   table.climbs.has(@climb)
+    and (@peak is not none) == helps_someone(script, @table, table, @climb)
     and (if @peak is some(peak) {
       any memory: Memory {
         is_raised_roll(script, @table, table, @climb, memory)

@@ -21,7 +21,7 @@ REWARDS = ["a", "b", "c", "d"]
 MAX_STATES = 24  # The reference is too slow for more. test/largest.sh has the large games.
 HORIZON = 40
 VERDICTS = {"guaranteed", "broken", "exact", "rounded", "overstated", "understated", "exit 0", "exit 1"}
-CLIMB_VERDICTS = {"peak", "unused", "ceiling", "random_range"}
+CLIMB_VERDICTS = {"peak", "never drawn", "no gain", "ceiling", "random_range"}
 RETIRED_VERDICTS = {"retired", "still awarded"}
 
 
@@ -164,14 +164,28 @@ def open_rolls(tables, states, memories):
         for name in names[:-1] if not due(tables[name], memory[name])}
 
 
+def pick_chance(table, dice, memory, prize):
+    picks = draws(table, dice, memory)
+    return Fraction(picks.count(prize), len(picks))
+
+
 def expected_climbs(tables, dice, rolls):
+    """Yields each (verdict, what the JSON says)."""
     for name, table in tables.items():
         for at, (n, _, prize, _, _) in enumerate(table["climbs"]):
-            raised = [(draws(table, dice, had), had[2][at]) for rolled, had in rolls if rolled == name and had[2][at] >= n]
-            chances = [(Fraction(picks.count(prize), len(picks)), count) for picks, count in raised]
+            chances, is_improved = [], False
+            for rolled, (misses, avoided, counts) in rolls:
+                if rolled == name and counts[at] >= n:
+                    chance = pick_chance(table, dice, (misses, avoided, counts), prize)
+                    written = pick_chance(table, dice, (misses, avoided, (*counts[:at], 0, *counts[at + 1:])), prize)
+                    chances.append((chance, counts[at]))
+                    is_improved |= chance > written
             peak = max((chance for chance, _ in chances), default=0)
-            found = {"peak": str(peak), "misses": min(count for chance, count in chances if chance == peak)} if peak else {}
-            yield {"name": prize, "table": name, **found}
+            climb = {"name": prize, "table": name}
+            if is_improved:
+                yield "peak", {**climb, "peak": str(peak), "misses": min(count for chance, count in chances if chance == peak)}
+            else:
+                yield "no gain" if peak else "never drawn", climb
 
 
 def expected_obstacle(tables, rolls, fair, retired, prize):
@@ -343,8 +357,8 @@ def compare(rng, verdicts, has_climbs, has_retired):
     check(report.get("still_awarded"), still_awarded or None)
 
     climbs = list(expected_climbs(tables, dice, rolls))
-    check(report.get("climbs"), climbs or None)
-    uses = ["peak" if "peak" in climb else "unused" for climb in climbs]
+    check(report.get("climbs"), [climb for _, climb in climbs] or None)
+    uses = [use for use, _ in climbs]
 
     kept = [figures[name].get("worst_attempts", within + 1) <= within for name, within in promises]
     check([(promise["name"], promise["within"]) for promise in report["promises"]], promises)
@@ -357,12 +371,12 @@ def compare(rng, verdicts, has_climbs, has_retired):
     check(report["shown"], [expected_listing(figures, *listing) for listing in listings])
     agreements = [listing["agreement"] for listing in report["shown"]]
     problems = kept.count(False) + agreements.count("overstated") + agreements.count("understated")
-    problems += uses.count("unused") + len(set(unreachable) - set(retired)) + len(still_awarded)
+    problems += len(uses) - uses.count("peak") + len(set(unreachable) - set(retired)) + len(still_awarded)
     check((report["problems"], code), (problems, 1 if problems else 0))
 
     text_code, output = run(text)
     check(text_code, code)
-    rows = text_report.expected_rows(report, "top", [written for _, written, _ in listings])
+    rows = text_report.expected_rows(report, "top", uses, [written for _, written, _ in listings])
     for got, expected in zip_longest(text_report.rows(output), rows):
         check(got, expected)
 

@@ -13,6 +13,10 @@ REASONS = {
     "no_weight": "its weight is 0",
     "guarantees": "with these guarantees, its turn never comes",
 }
+UNUSED_REASONS = {
+    "never drawn": "no player can draw it while it's raised",
+    "no gain": "raising it never improves its chance",
+}
 
 
 def decimal(number):
@@ -62,10 +66,10 @@ def streaks(rewards):
     return f"{listed} and {sum(map(len, runs[12:]))} more" if runs[12:] else listed
 
 
-def climb_line(climb):
+def climb_line(climb, verdict):
     entry = f"{climb['name']} in {climb['table']}"
     if "peak" not in climb:
-        return f"{entry}: UNUSED, since no player can draw it while it's raised"
+        return f"{entry}: UNUSED, since {UNUSED_REASONS[verdict]}"
     return f"{entry}: peaks at {percent(climb['peak'])} after {climb['misses']} miss{'es' * (climb['misses'] != 1)}"
 
 
@@ -91,7 +95,7 @@ def listing_line(listing, written):
     return f"{listing['name']} {written}{' at first' * (listing['basis'] == 'first_attempt')}: {finding}"
 
 
-def expected_rows(report, first_table, written_chances):
+def expected_rows(report, first_table, climb_verdicts, written_chances):
     prizes = {prize["name"]: prize for prize in report["prizes"]}
     listed = {name + " (table)" * prize["is_table"]: prize for name, prize in prizes.items() if name != first_table}
     states, problems = report["states"], report["problems"]
@@ -104,7 +108,7 @@ def expected_rows(report, first_table, written_chances):
         *([label, *wait_cells(prize)] for label, prize in listed.items()),
     ]
     sections = {
-        "CLIMBS": list(map(climb_line, report.get("climbs", []))),
+        "CLIMBS": list(map(climb_line, report.get("climbs", []), climb_verdicts)),
         "UNREACHABLE": [f"{lost['name']}: {REASONS[lost['obstacle']]}" for lost in report["unreachable"]],
         "RETIRED": [f"{name}: STILL AWARDED" for name in report.get("still_awarded", [])],
         "PROMISES": [line for each in report["promises"] for line in promise_lines(each, prizes[each["name"]])],
