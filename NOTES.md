@@ -20,6 +20,7 @@ None.
 11. A `retired` line changes no odds, no wait, and no verdict on a promise, shown odds or a climb.
 12. Every retired prize is listed exactly once: as still awarded if any player can get it, and
     otherwise as unreachable. A run with one still awarded never exits with 0.
+13. A climb passes exactly when it improves its entry's chance in some roll that a player can make.
 
 ## Other rules
 - The tables have the command's own format, which README.md gives. An attempt gives exactly one
@@ -40,6 +41,7 @@ None.
   doesn't wait for it.
 - Of two climbs of one name, or two ceilings, the second is the line at fault.
 - A climb in a table that no player can roll is unused.
+- A climb that passes may have its peak in a roll that it doesn't improve.
 - The ceiling is the reason why a prize is unreachable if it wholly cuts the prize off in any roll
   that a player can make with no guarantee due. Only being retired, and then the random range, come
   before it.

@@ -144,7 +144,12 @@ phoenix in wish: peaks at 100% after 89 misses
 
 The peak is the best chance, bias included, that a roll of that table picks the entry, of the rolls
 that a player can make while it's raised and no guarantee is due. The count is the least that has
-it. If no such roll can pick the entry, the climb is UNUSED, which is a problem.
+it.
+
+A climb is UNUSED, which is a problem, if no such roll can pick the entry. It's also UNUSED if none of
+them gives the entry a better chance than its written weight would, with all else unchanged. That
+happens above if the dust's line comes first, since the ceiling then cuts off all that the climb adds.
+In the JSON, an unused climb has no peak or count.
 
 ## Retired prizes
 To keep a prize in the file for next season, set its weight to 0 and write `retired NAME` anywhere.
@@ -212,8 +217,8 @@ rule out a panic or a very long run. src/play.stet says what they take a player 
 - A climbing entry has the weight given above. It never falls on a miss, never passes its limit, and
   is its written weight while its count is below N. Stopping the count changes no later weight.
 - A roll keeps just the slots below its table's ceiling, so it never has more.
-- Every climb gets its true peak and count, and is called unused exactly when no player can draw it
-  while it's raised and no guarantee is due.
+- A climb passes exactly when it improves its entry's chance in some roll that a player can make with
+  no guarantee due. It then gets its true peak and count, and otherwise the right reason.
 - The states are exactly those that a player can reach, each once.
 - Tables with more states than the allowance are refused, and the search stops at the allowance.
   Tables that fit it can still be refused: for too many rolls, for deep nesting, or because they don't

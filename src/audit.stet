@@ -82,7 +82,7 @@ pub fn run(script: Script, allowance: Allowance, horizon: Horizon) -> Audit {
       and every id, prize in result.prizes { prize.is_true_of(result.chain, id, horizon) }
   }
 
-  // Each climb has its true peak, and is called unused exactly when no player can draw it raised.
+  // Each climb has its true peak, and is called unused exactly when it improves no player's chance.
   claim if succeeds {
     peaks.has_every_climb(result.climbs, script, script.prizes.size)
       and every check in result.climbs { check.is_true_of(script) }
@@ -217,7 +217,7 @@ fn check_listing(listing: Listing, prize: PrizeOdds) -> ListingCheck {
 pub spec fn Audit.is_clean(self) -> Bool {
   (every lost in @unreachable { lost.obstacle is :retired })
     and @still_awarded.is_empty()
-    and (every check in @climbs { check.peak is not none })
+    and (every check in @climbs { check.effect is :peaks(_) })
     and (every check in @promises { check.counterexample is none })
     and every check in @listings { check.agreement is :exact | :rounded }
 }
@@ -226,7 +226,7 @@ pub spec fn Audit.is_clean(self) -> Bool {
 pub fn Audit.problems(self) -> Int {
   @unreachable.count(lost => lost.obstacle is not :retired)
     + @still_awarded.size
-    + @climbs.count(check => check.peak is none)
+    + @climbs.count(check => check.effect is not :peaks(_))
     + @promises.count(check => check.counterexample is not none)
     + @listings.count(check => not check.agreement.is_true)
 }

@@ -92,11 +92,12 @@ fn waited(percent: Int, wait: Percentile) -> Waited {
 }
 
 fn climb(script: Script, check: ClimbCheck) -> Climb {
+  peak = check.effect.peak()
   Climb {
     name: script.prizes[check.climb.entry.prize].name,
     table: script.prizes[check.table].name,
-    peak: check.peak.map(peak => "{peak.chance}"),
-    misses: check.peak?.misses,
+    peak: peak.map(best => "{best.chance}"),
+    misses: peak?.misses,
   }
 }
 

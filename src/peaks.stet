@@ -1,4 +1,4 @@
-// The best chance that each climb ever gives a player.
+// Whether each climb does any good, and the best chance that it ever gives a player.
 import ./attempt { Memory }
 import ./chain { Chain }
 import ./fraction { Fraction }
@@ -9,8 +9,16 @@ import ./script { Climb, PrizeId, Script, Table }
 // `misses` is the least count that has this chance.
 pub data Peak { chance: Fraction, misses: Int }
 
-// A climb has no peak if no player can draw its entry while it's raised.
-pub data ClimbCheck { table: PrizeId, climb: Climb, peak: Peak? }
+pub type Effect =
+  | peaks(Peak)
+  | never_drawn  // no player can draw the entry while it's raised
+  | no_gain      // some can, but never with a better chance than at its written weight
+
+pub fn Effect.peak(self) -> Peak? {
+  if self is :peaks(peak) { peak } else { none }
+}
+
+pub data ClimbCheck { table: PrizeId, climb: Climb, effect: Effect }
 
 // Whether a player with this memory can roll the table while the entry is raised, and no guarantee
 // is due.
@@ -57,24 +65,39 @@ spec fn is_under(peak: Peak?, chance: Chance, misses: Int) -> Bool {
   gap > 0 or (gap == 0 and best.misses <= misses)
 }
 
+// Whether some player can draw the entry while it's raised.
+spec fn is_drawn(script: Script, id: PrizeId, table: Table, climb: Climb) -> Bool {
+  any memory: Memory {
+    is_raised_roll(script, id, table, climb, memory)
+      and chance_in(script, table, climb, memory).top > 0
+  }
+}
+
 // Some player can make a raised roll that has the peak, and nobody can make a better one.
-pub spec fn ClimbCheck.is_true_of(self, script: Script) -> Bool {
-  table = script.prizes.get(@table)?.table else return false
-  table.climbs.has(@climb)
-    and (@peak is not none) == helps_someone(script, @table, table, @climb)
-    and (if @peak is some(peak) {
-      any memory: Memory {
-        is_raised_roll(script, @table, table, @climb, memory)
-          and is_at(peak, chance_in(script, table, @climb, memory), count_in(memory, @climb))
-      }
-    } else {
-      true
-    })
+spec fn is_peak(peak: Peak, script: Script, id: PrizeId, table: Table, climb: Climb) -> Bool {
+  (any memory: Memory {
+    is_raised_roll(script, id, table, climb, memory)
+      and is_at(peak, chance_in(script, table, climb, memory), count_in(memory, climb))
+  })
     and every memory: Memory {
-      if is_raised_roll(script, @table, table, @climb, memory) {
-        is_under(@peak, chance_in(script, table, @climb, memory), count_in(memory, @climb))
+      if is_raised_roll(script, id, table, climb, memory) {
+        is_under(peak, chance_in(script, table, climb, memory), count_in(memory, climb))
       }
     }
+}
+
+// A climb passes exactly when it helps someone, and then has its true peak.
+pub spec fn ClimbCheck.is_true_of(self, script: Script) -> Bool {
+  table = script.prizes.get(@table)?.table else return false
+  table.climbs.has(@climb) and @effect.is_true_of(script, @table, table, @climb)
+}
+
+spec fn Effect.is_true_of(self, script: Script, id: PrizeId, table: Table, climb: Climb) -> Bool {
+  (self is :peaks(_)) == helps_someone(script, id, table, climb) and match self {
+    :peaks(peak) => is_peak(peak, script, id, table, climb)
+    :never_drawn => not is_drawn(script, id, table, climb)
+    :no_gain => is_drawn(script, id, table, climb)
+  }
 }
 
 // Whether every climb of the first `count` prizes has a check.
@@ -137,7 +160,57 @@ fn check_table(script: Script, chain: Chain, id: PrizeId, table: Table) -> List<
   })
 
   prove are_open_rolls(rolls, script, id, table)
-  table.climbs.map(climb => ClimbCheck { table: id, climb, peak: highest(rolls, climb) })
+  table.climbs.map(climb => check_climb(script, id, table, climb, rolls))
+}
+
+fn check_climb(
+  script: Script,
+  id: PrizeId,
+  table: Table,
+  climb: Climb,
+  rolls: [Roll],
+) -> ClimbCheck {
+  proved require are_open_rolls(rolls, script, id, table)
+  claim result.table == id and result.climb == climb
+  claim result.effect.is_true_of(script, id, table, climb)
+
+  best = highest(rolls, climb)
+  proof highest_is_the_peak(script, id, table, climb, rolls, best)
+  proof gains_are_what_helps(script, id, table, climb, rolls)
+  effect: Effect = match best {
+    none => :never_drawn
+    some(peak) if rolls.any(roll => roll.has_gain(script, table, climb)) => :peaks(peak)
+    some(_) => :no_gain
+  }
+
+  ClimbCheck { table: id, climb, effect }
+}
+
+spec fn Roll.is_improved(self, script: Script, table: Table, climb: Climb) -> Bool {
+  count_in(@memory, climb) >= climb.misses
+    and written_chance_in(script, table, climb, @memory).is_below(@chance_for(climb))
+}
+
+fn Roll.has_gain(self, script: Script, table: Table, climb: Climb) -> Bool {
+  claim result == @is_improved(script, table, climb)
+
+  if @memory.misses[climb.counter] < climb.misses { return false }
+  unraised = Table { ..table, climbs: table.climbs.filter(other => other.entry != climb.entry) }
+  written = entry_chance(attempt.picks(unraised, @memory, script.generator), climb)
+  raised = entry_chance(@picks, climb)
+  proof order_is_kept(
+    written,
+    written_chance_in(script, table, climb, @memory),
+    raised,
+    @chance_for(climb),
+  )
+  written.is_below(raised)
+}
+
+fn entry_chance(picks: Lottery<PrizeId>, climb: Climb) -> Fraction {
+  claim result.is_ratio(weight_for(picks.tickets, climb.entry.prize), picks.total.value())
+
+  picks.chance(pick => pick == climb.entry.prize)
 }
 
 spec fn Roll.chance_for(self, climb: Climb) -> Chance {
@@ -168,7 +241,7 @@ fn highest(rolls: [Roll], climb: Climb) -> Peak? {
 
     misses = roll.memory.misses[climb.counter]
     if misses < climb.misses { continue }
-    peak = Peak { chance: roll.picks.chance(pick => pick == climb.entry.prize), misses }
+    peak = Peak { chance: entry_chance(roll.picks, climb), misses }
     if peak.chance.is_zero() { continue }
     if best is not some(earlier) or peak.beats(earlier) { best = peak }
   }
@@ -178,4 +251,42 @@ fn highest(rolls: [Roll], climb: Climb) -> Peak? {
 
 fn Peak.beats(self, other: Peak) -> Bool {
   other.chance.is_below(@chance) or (not @chance.is_below(other.chance) and @misses < other.misses)
+}
+
+proof fn highest_is_the_peak(
+  script: Script,
+  id: PrizeId,
+  table: Table,
+  climb: Climb,
+  rolls: [Roll],
+  best: Peak?,
+) {
+  require are_open_rolls(rolls, script, id, table), is_highest(best, rolls, climb)
+  claim (best is not none) == is_drawn(script, id, table, climb)
+  claim if best is some(peak) { is_peak(peak, script, id, table, climb) }
+}
+
+proof fn gains_are_what_helps(
+  script: Script,
+  id: PrizeId,
+  table: Table,
+  climb: Climb,
+  rolls: [Roll],
+) {
+  require are_open_rolls(rolls, script, id, table)
+  claim helps_someone(script, id, table, climb)
+    == any roll in rolls { roll.is_improved(script, table, climb) }
+  claim if helps_someone(script, id, table, climb) { is_drawn(script, id, table, climb) }
+
+  prove every roll in rolls {
+    written_chance_in(script, table, climb, roll.memory).is_below(roll.chance_for(climb))
+      == written_chance_in(script, table, climb, roll.memory)
+        .is_below(chance_in(script, table, climb, roll.memory))
+  }
+}
+
+proof fn order_is_kept(a: Fraction, same_as_a: Chance, b: Fraction, same_as_b: Chance) {
+  require a.is_ratio(same_as_a.top, same_as_a.bottom), b.is_ratio(same_as_b.top, same_as_b.bottom)
+  claim same_as_a.is_below(same_as_b)
+    == (a.top.value() * b.bottom.value() < b.top.value() * a.bottom.value())
 }

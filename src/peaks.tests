@@ -5,7 +5,12 @@ fn peaks_of(text: Str) -> List<Text> {
   played = game(text)
   find(played.script, played.chain).map(check => {
     name = played.script.prizes[check.climb.entry.prize].name
-    finding = if check.peak is some(peak) { "{peak.chance} at {peak.misses}" } else { "unused" }
+    finding = match check.effect {
+      :peaks(peak) => "{peak.chance} at {peak.misses}"
+      :never_drawn => "unused"
+      :no_gain => "no gain"
+    }
+
     "{name} in {played.script.prizes[check.table].name}: {finding}"
   })
 }
@@ -49,4 +54,25 @@ test "a climb is unused if its entry is always avoided or cut off while it's rai
     == ["a in t: unused"]
   expect peaks_of("table t; ceiling 2; 2 give a; 1 give b; after 1 miss raise b by 1")
     == ["b in t: unused"]
+}
+
+test "a climb has no gain if its entry is certain anyway, or the bias undoes it" {
+  expect peaks_of("table t; avoid last 1; 1 give a; 1 give b; after 1 miss raise a by 1")
+    == ["a in t: no gain"]
+
+  // Of the ten numbers, a gets eight as it's written, and eight when it's raised.
+  expect peaks_of(
+    "random 0..9 modulo; table t; 1 give b; 4 give a; after 1 miss raise a by 1 up to 5"
+  ) == ["a in t: no gain"]
+}
+
+test "a gain is measured with the other climbs still raised" {
+  // Both keep the 1/2 that they began with, but either would have 1/3 without its own climb.
+  rises = ["a", "b"].map(name => "after 1 miss of c raise {name} by 1 up to 2").join(";")
+  expect peaks_of("table t; 1 give a; 1 give b; 0 give c; {rises}")
+    == ["a in t: 1/2 at 1", "b in t: 1/2 at 1"]
+
+  // Here a takes the only slot that b could have gained.
+  expect peaks_of("table t; ceiling 3; 1 give a; 1 give b; 0 give c; {rises}")
+    == ["a in t: 2/3 at 1", "b in t: no gain"]
 }

@@ -95,9 +95,14 @@ fn section(heading: Str, items: [Text]) -> Text {
 
 fn climb(script: Script, check: ClimbCheck) -> Text {
   entry = "{script.prizes[check.climb.entry.prize].name} in {script.prizes[check.table].name}"
-  peak = check.peak else return "{entry}: UNUSED, since no player can draw it while it's raised"
-  noun = if peak.misses == 1 { "miss" } else { "misses" }
-  "{entry}: peaks at {percent(peak.chance)} after {peak.misses} {noun}"
+  match check.effect {
+    :peaks(peak) => {
+      noun = if peak.misses == 1 { "miss" } else { "misses" }
+      "{entry}: peaks at {percent(peak.chance)} after {peak.misses} {noun}"
+    }
+    :never_drawn => "{entry}: UNUSED, since no player can draw it while it's raised"
+    :no_gain => "{entry}: UNUSED, since raising it never improves its chance"
+  }
 }
 
 fn unreachable(script: Script, audit: Audit) -> Text {
