@@ -1,6 +1,9 @@
 #!/usr/bin/env python3
 """Zones that have their own guarantees should take seconds, even if they share a reward."""
+import random
 import sys
+from collections import Counter
+from fractions import Fraction
 
 sys.dont_write_bytecode = True  # The import would leave a cache in test/.
 import timed
@@ -56,4 +59,26 @@ staff            ~65.1322      64     121     168  no limit
 0 problems found.
 """
 
+
+def compare(rng, zones, misses):
+    """A zone's rare drop comes once in each streak, whose mean length is a geometric series."""
+    weights = rng.sample(range(1, 50), zones)
+    common = rng.choice(["give coins", "roll purse"])
+    lines = ["table drop", *(f"{weight} roll zone{at}" for at, weight in enumerate(weights))]
+    odds = Counter()
+    for at, weight in enumerate(weights):
+        rare, one_in = rng.choice([f"rare{at}", "gem"]), rng.randint(5, 50)
+        lines += [f"table zone{at}", f"after {misses} misses give {rare}", f"1 give {rare}", f"{one_in - 1} {common}"]
+        share = Fraction(weight, sum(weights))
+        streak = one_in * (1 - Fraction(one_in - 1, one_in) ** (misses + 1))
+        odds[rare] += share / streak
+        odds["coins"] += share - share / streak
+    text = "\n".join(lines + ["table purse", "1 give coins"] * (common == "roll purse"))
+    prizes = timed.prizes(text)
+    timed.check(text, {name: Fraction(prizes[name]["long_run"]) for name in odds}, dict(odds))
+
+
+rng = random.Random(1)
+for zones, misses in [(6, 4), (9, 2), (5, 6), (4, 9), (3, 19), (2, 59)]:
+    compare(rng, zones, misses)
 timed.check(FOUR_ZONES, timed.report(FOUR_ZONES), REPORT)
