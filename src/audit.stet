@@ -8,6 +8,7 @@ import ./peaks { ClimbCheck }
 import ./percentiles { Horizon, Percentile, are_percentiles }
 import ./play { can_get, can_go_without, has_states }
 import ./reach { Obstacle }
+import ./routes
 import ./script { Listing, PrizeId, Promise, Script }
 import ./shown { Agreement }
 import ./track { Track }
@@ -185,9 +186,9 @@ fn odds_of(states: Chain, fair_states: Chain?, prize: PrizeId, horizon: Horizon)
   wait = odds.first_hit(hits)
   PrizeOdds {
     first: states.states[0].chance(outcome => outcome.path.has(prize)),
-    long_run: odds.long_run(hits),
+    long_run: routes.long_run(states, prize, hits),
     fair_long_run: if fair_states is some(fair) {
-      odds.long_run(track_of(fair, prize))
+      routes.long_run(fair, prize, track_of(fair, prize))
     } else {
       none
     },

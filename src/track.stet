@@ -39,6 +39,15 @@ fn moves_of(state: Lottery<Outcome>, prize: PrizeId) -> Lottery<Move> {
   state.grouped(outcome => Move { is_hit: outcome.path.has(prize), next: outcome.next })
 }
 
+// Here a hit is an attempt whose path begins with `route`.
+pub fn of_route(chain: Chain, route: [PrizeId]) -> Track {
+  states = chain.states.map(state => {
+    state.grouped(outcome => Move { is_hit: outcome.path.starts_with(route), next: outcome.next })
+  })
+
+  Track { states }
+}
+
 // Which states lead to which, by the moves that pass a test.
 pub fn Track.graph(self, test: fn(Move) -> Bool) -> graph.Graph {
   graph.Graph.of(@states, (edges, state) => {
