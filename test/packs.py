@@ -1,6 +1,9 @@
 #!/usr/bin/env python3
 """A card pack should take seconds, however many cards each rarity has."""
+import random
 import sys
+from collections import Counter
+from fractions import Fraction
 
 sys.dont_write_bytecode = True  # The import would leave a cache in test/.
 import timed
@@ -59,5 +62,27 @@ def for_each_card(row):
     return row
 
 
+def compare(rng, reduction):
+    """A card has its own share of its rarity's odds, and cards with equal shares wait as long."""
+    weights = {rarity: rng.choices([1, 2, 5], k=rng.randint(100, 200)) for rarity in RARITIES}
+    text = PACK.replace("39 misses", f"{rng.randint(20, 30)} misses") + "".join(map(cards, weights, weights.values()))
+    text += f"random 0..32767 {reduction}" if reduction else ""
+    prizes = timed.prizes(text)
+    for rarity in RARITIES:
+        slots = [f"{rarity}{n}" for n, weight in enumerate(weights[rarity], 1) for _ in range(weight)]
+        draws = [slots[r % len(slots) if reduction == "modulo" else r * len(slots) // 32768] for r in range(32768)]
+        picks = {"long_run": draws, "long_run_without_bias": slots} if reduction else {"long_run": slots}
+        for figure, names in picks.items():
+            for card, count in Counter(names).items():
+                expected = Fraction(prizes[rarity][figure]) * count / len(names)
+                timed.check(text, Fraction(prizes[card][figure]), expected)
+        counts = Counter(picks["long_run"])
+        means = {(count, prizes[card]["mean_attempts"]) for card, count in counts.items()}
+        timed.check(text, {len(means), len({mean for _, mean in means})}, {len(set(counts.values()))})
+
+
+rng = random.Random(1)
+for reduction in ["modulo", "scaled", None]:
+    compare(rng, reduction)
 timed.check(PACK, timed.report(even_pack(30)), "".join(map(for_each_card, REPORT.splitlines(keepends=True))))
 timed.check(PACK, timed.prizes(even_pack(150))["leg150"]["first_attempt"], "1/12500")
