@@ -12,6 +12,7 @@ import ./routes
 import ./script { Listing, PrizeId, Promise, Script }
 import ./shown { Agreement }
 import ./track { Track }
+import ./twins
 
 pub data Audit {
   states: Size,
@@ -102,6 +103,7 @@ pub fn run(script: Script, allowance: Allowance, horizon: Horizon) -> Audit {
 
   states = chain.explore(script, allowance)
   fair_states = with_perfect_numbers(script, allowance)
+  families = twins.families(states, fair_states, script.prizes.size)
   var prizes = List<PrizeOdds>(), unreachable = List<Unreachable>(), still_awarded = List<PrizeId>()
   for prize in 0..script.prizes.size {
     invariant prizes.size == prize
@@ -111,7 +113,13 @@ pub fn run(script: Script, allowance: Allowance, horizon: Horizon) -> Audit {
     invariant are_still_awarded(still_awarded, script, prize)
       and still_awarded.all_distinct(each => each)
 
-    prizes.push(odds_of(states, fair_states, prize, horizon))
+    if families[..prize].find(families[prize]) is some(twin) {
+      proof prizes[twin].is_true_of_twin(states, twin, prize, horizon)
+      prizes.push(prizes[twin])
+    } else {
+      prizes.push(odds_of(states, fair_states, prize, horizon))
+    }
+
     if reach.obstacle(script, states, fair_states, prize) is some(obstacle) {
       unreachable.push(Unreachable { prize, obstacle })
     } else if script.retired.has(prize) {
@@ -150,13 +158,7 @@ spec fn are_still_awarded(listed: [PrizeId], script: Script, count: Int) -> Bool
 // only tested.
 spec fn PrizeOdds.is_true_of(self, states: Chain, prize: PrizeId, horizon: Int) -> Bool {
   new_player = states.states[0]
-  weight = new_player.tickets.sum(ticket => if ticket.value.path.has(prize) {
-    ticket.weight.value()
-  } else {
-    0
-  })
-
-  @first.is_ratio(weight, new_player.total.value())
+  @first.is_ratio(chain.prize_weight(new_player.tickets, prize), new_player.total.value())
     and (any hits: Track {
       hits.is_view_of(states, prize) and are_percentiles(@percentiles, hits)
     })
@@ -165,6 +167,15 @@ spec fn PrizeOdds.is_true_of(self, states: Chain, prize: PrizeId, horizon: Int) 
       (@worst_wait is some(worst) and worst <= limit)
         == not can_go_without(states.script, prize, limit)
     }
+}
+
+proof fn PrizeOdds.is_true_of_twin(self, states: Chain, a: PrizeId, b: PrizeId, horizon: Int) {
+  require @is_true_of(states, a, horizon), twins.are_twins(states.states, a, b)
+  claim @is_true_of(states, b, horizon)
+
+  twins.have_same_first_chance(states, a, b)
+  twins.have_same_tracks(states, a, b)
+  twins.have_same_misses(states, a, b)
 }
 
 // The script fits the allowance, but the one that its bias is measured against doesn't.

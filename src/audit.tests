@@ -1,4 +1,5 @@
 import ./exact_report
+import ./model { Sample }
 import ./report
 import ./solver
 import ./syntax
@@ -37,4 +38,17 @@ test "a damaged file is refused or reported on, and never panics" (swaps: List<(
 
   expect not report.text(script, found).is_empty()
     and not exact_report.text(script, found).is_empty()
+}
+
+test "each prize gets the figures that it would if it were solved alone" (sample: Sample) {
+  // These cards join the last table, and are twins unless its rules or the bias part them.
+  script = syntax.parse("{sample.text()}1 give x\n1 give y\n")
+  found = run(script, 100, 50) catch e {
+    if e is solver.Unsolved(_) { panic("tables that fit the allowance can be solved") }
+    return
+  }
+
+  states = chain.explore(script, 100)
+  fair_states = with_perfect_numbers(script, 100)
+  for id, prize in found.prizes { expect prize == odds_of(states, fair_states, id, 50) }
 }

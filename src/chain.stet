@@ -58,6 +58,10 @@ spec fn path_weight(tickets: [Ticket<Outcome>], path: Path) -> Int {
   tickets.sum(ticket => if ticket.value.path == path { ticket.weight.value() } else { 0 })
 }
 
+pub spec fn prize_weight(tickets: [Ticket<Outcome>], prize: PrizeId) -> Int {
+  tickets.sum(ticket => if ticket.value.path.has(prize) { ticket.weight.value() } else { 0 })
+}
+
 spec fn moves_on(
   tickets: [Ticket<Outcome>],
   script: Script,

@@ -20,11 +20,15 @@ pub spec fn Track.is_view_of(self, chain: Chain, prize: PrizeId) -> Bool {
 
 spec fn are_moves_of(moves: Lottery<Move>, state: Lottery<Outcome>, prize: PrizeId) -> Bool {
   moves.total == state.total and every move: Move {
-    weight_for(moves.tickets, move) == state.tickets.sum(ticket => {
-      makes_it = ticket.value.path.has(prize) == move.is_hit and ticket.value.next == move.next
-      if makes_it { ticket.weight.value() } else { 0 }
-    })
+    weight_for(moves.tickets, move) == move_weight(state.tickets, prize, move)
   }
+}
+
+pub spec fn move_weight(tickets: [Ticket<Outcome>], prize: PrizeId, move: Move) -> Int {
+  tickets.sum(ticket => {
+    makes_it = ticket.value.path.has(prize) == move.is_hit and ticket.value.next == move.next
+    if makes_it { ticket.weight.value() } else { 0 }
+  })
 }
 
 pub fn of(chain: Chain, prize: PrizeId) -> Track {

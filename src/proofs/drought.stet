@@ -64,3 +64,43 @@ proof fn trace_back(chain: Chain, prize: PrizeId, play: Play, state: Int, more: 
     trace_back(chain, prize, earlier, from, more + 1, count)
   }
 }
+
+// Whether a miss of `b` can lead wherever a miss of `a` can.
+pub spec fn has_misses_of(tickets: [Ticket<Outcome>], a: PrizeId, b: PrizeId) -> Bool {
+  every miss in tickets {
+    miss.value.path.has(a) or any other in tickets {
+      not other.value.path.has(b) and other.value.next == miss.value.next
+    }
+  }
+}
+
+pub proof fn droughts_carry_over(chain: Chain, a: PrizeId, b: PrizeId) {
+  require every state in chain.states { has_misses_of(state.tickets, a, b) }
+  claim every count: Int {
+    if can_go_without(chain.script, a, count) { can_go_without(chain.script, b, count) }
+  }
+
+  states_miss_as_players_do(chain, a)
+  states_miss_as_players_do(chain, b)
+  prove every state in 0..chain.states.size {
+    every count: Int {
+      if can_miss(chain, a, state, count) { can_miss(chain, b, state, count) }
+    }
+  } by {
+    miss_along(chain, a, b, state, count)
+  }
+}
+
+proof fn miss_along(chain: Chain, a: PrizeId, b: PrizeId, state: Int, count: Int) {
+  require every each in chain.states { has_misses_of(each.tickets, a, b) }
+  claim if can_miss(chain, a, state, count) { can_miss(chain, b, state, count) }
+  decreases count
+
+  if count <= 0 or not 0 <= state < chain.states.size { return }
+  prove has_misses_of(chain.states[state].tickets, a, b)
+  found = chain.states[state].tickets.first_where(ticket => {
+    not ticket.value.path.has(a) and can_miss(chain, a, ticket.value.next, count - 1)
+  })
+
+  if found is some(miss) { miss_along(chain, a, b, miss.value.next, count - 1) }
+}
