@@ -9,8 +9,7 @@ import ./track { Move, Track }
 pub data Wait { ever: Fraction, mean: Fraction? }
 
 pub fn first_hit(track: Track) -> Wait {
-  has_hit = track.states.map(state => state.tickets.any(ticket => ticket.value.is_hit))
-  has_hope = track.graph(move => not move.is_hit).ancestors(has_hit)
+  has_hope = track.can_hit()
   wait = walk(track, 0, move => not move.is_hit and has_hope[move.next])
   ever = wait.expected(track, move => move.is_hit)
   Wait { ever, mean: if ever.is_one() { wait.expected(track, _ => true) } else { none } }

@@ -5,11 +5,12 @@
 // bound instead. The count of attempts is still exact, since it's only accepted if both bounds give
 // the same one. If they don't, it's worked out again with far longer bounds, and as a last resort
 // with no rounding.
-part proofs/percentiles
+part lockout, proofs/lockout, proofs/percentiles
 
 import big { Nat, power }
 import ./fraction { Fraction, exact_quotient, least_common_multiple }
 import ./lottery { Lottery, Ticket, divides_evenly, product_of_totals, weight_of }
+import ./solver { Equation, Term }
 import ./track { Move, Track }
 
 pub table Rank | percent: Int | one_in: u64 {
@@ -55,8 +56,10 @@ pub spec fn are_percentiles(found: [Percentile], track: Track) -> Bool {
 
 // Returns one for each of `Rank.all`. `ever` is the chance that the prize comes at all.
 pub fn find(track: Track, ever: Fraction, horizon: Horizon) -> List<Percentile> {
-  claim are_percentiles(result, track)
-  claim every wait in result { wait.keeps_to(horizon) }
+  claim if succeeds { are_percentiles(result, track) }
+  claim if succeeds {
+    every wait in result { wait.keeps_to(horizon) }
+  }
 
   hopeless = ever.distance(Fraction.of(1))
   var waiting = Waiting(track), found = List<Percentile>()
@@ -80,14 +83,14 @@ fn Waiting.wait_for(
   proved require @follows(track) and waits_past(track, rank, @attempts - 1)
   proved require @attempts <= horizon
   claim @follows(track) and waits_past(track, rank, @attempts - 1) and @attempts <= horizon
-  claim result.is_true_of(track, rank) and result.keeps_to(horizon)
+  claim if succeeds { result.is_true_of(track, rank) and result.keeps_to(horizon) }
 
   share = Fraction.of(1, rank.one_in)
   if share.is_below(hopeless) { return :not_ever }
   if share == hopeless {
     // Everyone else must have had it. That's either before any state comes round again, or never.
     limit = min(track.states.size, horizon)
-    if count_exactly(track, rank, limit) is some(n) { return :attempts(n) }
+    if count_to_last_hit(track, rank, limit) is some(n) { return :attempts(n) }
     return if limit < track.states.size { :more_than(horizon) } else { :not_ever }
   }
 

@@ -64,6 +64,28 @@ test "the horizon holds when just half of the players ever get the prize" {
   expect ranks(half, 20) == [:more_than(20), :not_ever, :not_ever]
 }
 
+test "when half of the players ever get the prize, the unluckiest of them sets the median" {
+  half = """
+    table t; 1 give coins; 1 roll u; after 1 miss of u give coins; after 1 miss of coins roll u
+    table u; 1 give rags; 999 give sword
+    """
+
+  expect ranks("{half}; after 50 misses give sword") == [:attempts(51), :not_ever, :not_ever]
+  expect ranks(half) == [:not_ever, :not_ever, :not_ever]
+}
+
+test "an endless wait that only follows the first hit doesn't count" {
+  // A first sword is sure by the second attempt, but later ones can be missed forever.
+  once = """
+    table t; 1 give coins; 1 roll u; after 1 miss of u give coins; after 1 miss of coins roll u
+    table u; 1 roll first; after 2 misses of coins roll later
+    table first; avoid all; 1 give rags; 1 give sword
+    table later; 1 give rags; 1 give sword
+    """
+
+  expect ranks(once) == [:attempts(2), :not_ever, :not_ever]
+}
+
 test "the bounds hold the exact chance, and give the exact count" (sample: Sample, name: Name) {
   played = game(sample.text())
   hits = merging.merged(track.of(played.chain, played.id(name.name)))

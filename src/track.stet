@@ -61,6 +61,12 @@ pub fn Track.graph(self, test: fn(Move) -> Bool) -> graph.Graph {
   })
 }
 
+// For each state, whether a hit can ever follow it.
+pub fn Track.can_hit(self) -> List<Bool> {
+  has_hit = @states.map(state => state.tickets.any(ticket => ticket.value.is_hit))
+  @graph(move => not move.is_hit).ancestors(has_hit)
+}
+
 // Say that each attempt draws one of `scale` equally likely numbers, which the moves share by
 // their weights. This is how many of the ways to draw `count` in a row have no hit.
 pub spec fn Track.ways_to_miss(self, scale: Int, state: Int, count: Int) -> Int {
