@@ -19,8 +19,8 @@ fn count_to_last_hit(track: Track, rank: Rank, limit: Int) -> Int? {
 
   // For each state, whether a player can miss every attempt so far, and still get the prize later.
   var hopes = lockout.tops.map(top => top.compare(lockout.bottom) < 0)
-  proof lockout.hope_decides(track, rank, hopes, 0)
   for done in 0..limit {
+    // More than the rank's share is waiting for just as long as a new player has hope.
     invariant lockout.are_hopes(hopes, track, done) and waits_past(track, rank, done) and hopes[0]
 
     later = hopes_after(track, hopes)

@@ -159,7 +159,6 @@ fn check_table(script: Script, chain: Chain, id: PrizeId, table: Table) -> List<
     Roll { memory, picks: attempt.picks(table, memory, script.generator) }
   })
 
-  prove are_open_rolls(rolls, script, id, table)
   table.climbs.map(climb => check_climb(script, id, table, climb, rolls))
 }
 

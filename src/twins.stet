@@ -10,7 +10,7 @@ import ./script { PrizeId }
 import ./track { Move, Track, move_weight }
 
 // The weight of each outcome that has the prize, and the state that it leads to.
-pub spec fn hits_of(tickets: [Ticket<Outcome>], prize: PrizeId) -> [Ticket<Int>] {
+spec fn hits_of(tickets: [Ticket<Outcome>], prize: PrizeId) -> [Ticket<Int>] {
   tickets
     .filter(ticket => ticket.value.path.has(prize))
     .map(ticket => Ticket { weight: ticket.weight, value: ticket.value.next })

@@ -97,7 +97,6 @@ proof fn miss_along(chain: Chain, a: PrizeId, b: PrizeId, state: Int, count: Int
   decreases count
 
   if count <= 0 or not 0 <= state < chain.states.size { return }
-  prove has_misses_of(chain.states[state].tickets, a, b)
   found = chain.states[state].tickets.first_where(ticket => {
     not ticket.value.path.has(a) and can_miss(chain, a, ticket.value.next, count - 1)
   })

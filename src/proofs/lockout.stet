@@ -33,7 +33,6 @@ proof fn Lockout.hope_decides(self, track: Track, rank: Rank, hopes: [Bool], cou
   claim track.leaves_waiting(rank.one_in, count) == hopes[0]
 
   scale = product_of_totals(track.states)
-  prove @is_hope(hopes[0], @tops[0].value(), track, 0, count)
   top_cancels(
     track.ways_to_miss(scale, 0, count),
     power(scale, count),

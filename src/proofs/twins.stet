@@ -1,4 +1,5 @@
-// Why what's true of a prize is true of its twin.
+// Why what's true of a prize is true of its twin. Each proof uses its lemma once for each of the
+// two, to show that the figure only depends on the hits that they share.
 part of twins
 
 pub proof fn have_same_first_chance(chain: Chain, a: PrizeId, b: PrizeId) {
@@ -66,6 +67,5 @@ proof fn misses_carry_over(state: Lottery<Outcome>, a: PrizeId, b: PrizeId) {
     move = Move { is_hit: false, next: miss.value.next }
     hits_fix_the_moves(state.tickets, a, move)
     hits_fix_the_moves(state.tickets, b, move)
-    prove miss.value.path.has(a) or move_weight(state.tickets, a, move) > 0
   }
 }
