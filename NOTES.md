@@ -55,7 +55,6 @@ None.
 - If some players never get a prize, the report gives their share in place of a mean.
 - If a percentile's share is exactly that of the players who ever get the prize, and the horizon is
   below the number of states, the report may give `>` the horizon where the answer is `never`.
-- With a `random` line, the same tables with perfect numbers have to fit the allowance too.
 - Tables that nest more than 1,000 deep are refused as too large.
 - A weight, a climb's step or maximum, a ceiling, a `random` range or a number in a shown figure has
   at most 5,000 digits, and the refusal of a longer one says so. Leading zeros count, and so do the

@@ -111,8 +111,7 @@ Text that doesn't say what it seems to say is refused as bad input, with its lin
 - Any line break but LF or CR LF, even in a comment: a carriage return with no LF straight after it,
   U+000B, U+000C, U+0085, U+2028 and U+2029. The message gives its code, and counts lines by LFs.
 
-Names may have accented letters and other scripts, and are compared byte for byte. So **two names
-that only look alike are two prizes,** such as one with a Latin `o` and one with a Cyrillic `о`.
+Names may have accented letters and other scripts, and are compared byte for byte.
 
 ## Odds that climb with bad luck
 This prize has 0.6% at first, and six points more on each pull from the 74th. The ceiling makes it
@@ -164,6 +163,24 @@ which is left out if there are none.
 - It covers only its own name. The prizes inside a retired table each need their own line.
 - A promise, shown odds or a climb of a retired prize can still be a problem.
 - NAME has to be a table, or a reward that an entry or a guarantee gives, and is retired only once.
+
+## Limits
+- **A guarantee whose pick is never a hit stays due forever,** and that isn't a problem. It's how to
+  write a lasting choice, as `after 1 miss of horde roll alliance` does. So a consolation prize has to
+  count as a hit. Without `or shard`, this table would give only shards after nine misses in a row:
+
+  ```
+  table chest
+    1 give sword
+    99 give coins
+    after 9 misses of sword or shard give shard
+  ```
+- **A game is refused even if only its version without bias is too large.** If an endless climb is the
+  cause, no allowance is enough. Give the climb an `up to`, or its table a ceiling.
+- **Names that only look alike are different prizes,** such as one with a Latin `o` and one with a
+  Cyrillic `о`, or an `é` that's one character and one that's two.
+- **`shown crown 1%` passes at a real 0.5%,** since it may be off by half of its last digit. Writing
+  `1.0%` is stricter.
 
 ## Options and exit codes
 | Option | |

@@ -39,6 +39,19 @@ test "a prize that some players never get has no mean" {
     .contains("25% never get it")
 }
 
+test "a consolation prize locks nobody out if it counts as a hit, and neither way is a problem" {
+  hits = each("sword", "sword or shard")
+  report = report_on("table t; 1 give sword; 99 give coins; after 9 misses of {hits} give shard")
+  expect report.contains("never get it") == (hits == "sword")
+  expect report.ends_with("\n0 problems found.\n")
+}
+
+test "a shown percentage with another digit is stricter" {
+  report = report_on("table t; 1 give crown; 199 give coins; shown crown 1%; shown crown 1.0%")
+  expect report.contains("crown 1%: right when rounded")
+    and report.contains("crown 1.0%: OVERSTATED")
+}
+
 test "a wait past the horizon is marked as a bound" {
   expect report_on("table t; 999 give coins; 1 give sword")
     .contains("1000     693   >1000   >1000  no limit")
