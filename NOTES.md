@@ -1,7 +1,9 @@
 # Notes
 
 ## Open questions
-None.
+- Should a low `--horizon` stop hiding a `never`? If exactly half of the players ever get a prize, and
+  the horizon is below the number of states, the median may say `>` the horizon. `never` would now be
+  just as quick to find, but the ticket keeps today's reports, so that stays.
 
 ## Rules that must always hold
 1. The outcomes from every state add to exactly one.

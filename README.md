@@ -194,22 +194,45 @@ wrong shown odds, an unused climb, an unreachable prize that isn't retired or a 
 still awarded, 2 for bad input, 3 if the tables are refused as too large, and 4 if the report couldn't
 be solved or written, as when Go runs out of memory. It's also 2 if the Go half can't start.
 
-The allowance limits states, and not time or memory. Those grow with the length of the exact answers,
-and with the number of prizes:
+## Time and memory
+The allowance limits states, and not time or memory. With the default options, these take seconds:
 
 | Game | States | Time |
 |-|-:|-:|
+| Two equal sides, of which only one can get a prize with a climb of 1,000 steps | 1,002 | 0.1 s |
+| One table of 8,000 rewards of one weight | 1 | 0.1 s |
+| Four zones with their own guarantees, which all give coins | 10,000 | 0.3 s |
+| Six such zones | 15,625 | 1 s |
+| A pack with three guarantees, and 30 cards of one weight in each of four rarities | 1,530 | 0.6 s |
+| The pack with 150 cards in each | 1,530 | 2 s |
 | examples/banner.loot | 11,970 | 2 s |
-| `avoid all` with 14 different weights | 16,383 | 6 s |
-| One table of 8,000 rewards (twice as many take four times as long) | 1 | 7 s |
+| `avoid all` with 14 different weights | 16,383 | 4 s |
+
+These stay slow:
+- **Many prizes with different odds.** Prizes are only solved together if every state treats them
+  alike, so each different weight costs time, and so does each prize that's avoided.
+- **A prize that depends on several tables' counters at once.** Shared coins are quick, but not if the
+  zones also have other common drops, or if they all roll one table that has its own guarantee.
+- **Long exact answers,** as from very long guarantees, or ones that get in each other's way.
+- **Very rare prizes, and exact ties.** A tie is an attempt after which exactly 50%, 10% or 1% of
+  players are waiting, though some of them will still get the prize. A lower `--horizon` can shorten both.
+
+| Game | States | Time |
+|-|-:|-:|
+| One table of 8,000 different weights (twice as many take four times as long) | 1 | 8 s |
+| The pack with 30 different weights in each rarity | 1,530 | 12 s |
+| One climb of 20,000 steps, which takes up to 2 GB | 20,000 | 20 s |
 | One guarantee of 20,000, which also takes a few gigabytes | 20,000 | 30 s |
 | One of 10,000 with 64-bit random numbers, which takes 6.5 GB | 10,001 | 35 s |
-| One climb of 20,000 steps, which takes up to 2 GB | 20,000 | 35 s |
-| The banner with a reward of one in seven million (a lower `--horizon` shortens this) | 15,390 | 40 s |
+| The banner with a reward of one in seven million | 15,390 | 40 s |
+| `avoid last 2` with 30 different weights | 901 | 45 s |
 | A reward of one in 100 million, with `--horizon 1000000000` | 1 | 50 s |
-| `avoid last 2` with 30 different weights | 901 | 60 s |
-| Exactly half of the players reach a guarantee of 8,000 (a lower `--horizon` shortens this) | 8,003 | 90 s |
-| Guarantees of 200 and 100 in one table | 20,000 | 105 s |
+| Guarantees of 200 and 100 in one table | 20,000 | 70 s |
+| `avoid last 1` with 1,000 rewards | 1,001 | 90 s |
+| The pack with 150 different weights in each rarity | 1,530 | 250 s |
+| The four zones, if each gives potions as well as coins | 10,000 | over 300 s |
+| Four zones that all roll one table with its own guarantee | 12,005 | over 300 s |
+| The two sides, if the other side is given the prize after 1,500 misses, which makes a tie | 2,502 | over 300 s |
 
 Tables that fit the allowance can use all of the machine's memory: a guarantee of 20,000 with 32-bit
 random numbers needs over 9 GB. Even a refusal takes about a megabyte for each table that avoids
@@ -243,13 +266,13 @@ rule out a panic or a very long run. src/play.stet says what they take a player 
 - A prize is listed as unreachable exactly when no player can ever get it. It's then called retired
   exactly when the tables retire it. The other reasons are only tested.
 - A retired prize is listed as still awarded exactly when some player can get it. No prize is listed
-  twice.
+  twice as unreachable or still awarded.
 - Retiring a prize changes no attempt's chances and nothing that the game remembers. Nor does it
   change which prizes can be had, a worst wait, or whether a promise is kept.
 - Shown odds get the right verdict for the odds that were found for their prize, and 0% and 100% pass
   only if they're equal to those. Without `at first`, those are long-run odds, which are only tested.
 - A run that writes its report counts as a success exactly when it found no broken promise, wrong
-  shown odds, unused climb, unreachable prize that isn't retired, or retired one that's still awarded.
+  shown odds, unused climb, unreachable prize that isn't retired, or retired one still awarded.
 - A percentile's count is never past the horizon, and the number after a `>` is the horizon.
 - Fractions are worked out, compared and written exactly, and are always in lowest terms.
 - A decimal or a percentage with no `~` is exactly the fraction that it stands for. One with a `~`
@@ -273,8 +296,10 @@ rule out a panic or a very long run. src/play.stet says what they take a player 
   changes nothing. Each is tried at every place in a file that has every kind of line.
 - That a `retired` line changes nothing else that's read, such as the order of the prizes, and that
   the other figures and the verdicts on shown odds and climbs stay the same.
-- That a near tie in a percentile is settled quickly. An exact tie can take a very long time, and so
-  can a prize that exactly 50%, 10% or 1% of players never get.
+- That prizes which are solved together have the same long-run odds and mean, and that a shared
+  prize's long-run odds are rightly added up from the tables that give it.
+- That these are quick: a near tie in a percentile, a prize that exactly 50%, 10% or 1% of players
+  never get, zones that share a reward, and a pack of many cards.
 - That a crash in Go ends with no report.
 - The example of a broken promise, the order of the climbs, the `up` and `down` figures, and the exit
   codes.
