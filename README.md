@@ -181,6 +181,9 @@ which is left out if there are none.
   Cyrillic `о`, or an `é` that's one character and one that's two.
 - **`shown crown 1%` passes at a real 0.5%,** since it may be off by half of its last digit. Writing
   `1.0%` is stricter.
+- **A low `--horizon` can hide a `never`.** If exactly 50%, 90% or 99% of players ever get a prize, and
+  the horizon is below the number of states, that percentile may say `>` the horizon where the answer
+  is `never`. The bound is still true.
 
 ## Options and exit codes
 | Option | |
