@@ -65,6 +65,11 @@ test "a weight that's too long is refused for its length" with scenarios {
   expect_mistake(tables, 2, "a number has at most 5,000 digits")
 }
 
+test "tables in a circle are refused, even if a weight in it is 0" with scenarios {
+  tables = "table chest\n  1 give coins\n  1 roll bag\n\ntable bag\n  1 give gem\n  0 roll chest\n"
+  expect_mistake(tables, 1, "tables call each other in a circle: chest -> bag -> chest")
+}
+
 test "a climb that doesn't fit its entry is refused" with scenarios {
   expect_mistake(
     "table chest\n  1 give gem\n  8 give coins\n  after 2 misses raise gem by 1 up to 5\n  1 give gem\n",
@@ -122,5 +127,22 @@ test "the allowance also covers the tables that a bias is measured against" with
     stuck,
     "--max-states 9",
     refusal(3, "without the bias, the tables have more than 9 states; --max-states allows more"),
+  )
+}
+
+test "a climb that only the bias ends exits with 3" with scenarios {
+  tables = """
+    random 0..3 modulo
+
+    table boss
+      1 give mount
+      9 give coins
+      after 1 miss raise mount by 1
+    """
+
+  expect_result(
+    tables,
+    "--max-states 50",
+    refusal(3, "without the bias, the tables have more than 50 states; --max-states allows more"),
   )
 }

@@ -2,6 +2,61 @@
 import server/scenarios { CommandResult }
 import ../main { expect_result }
 
+test "each unreachable prize is a problem, and has its reason" with scenarios {
+  tables = """
+    random 0..3 modulo
+
+    table chest
+      4 give coins
+      1 give egg
+      0 give sled
+      after 3 misses of coins or egg give badge
+
+    table attic
+      1 give lamp
+
+    shown dragon 0%
+    """
+
+  report = """
+    Solved 1 state. A figure with ~ is rounded, and the rest are exact.
+
+    ODDS           first attempt  long run  without bias       bias
+    coins                   100%      100%           80%     up 25%
+    egg                       0%        0%           20%  down 100%
+    sled                      0%        0%            0%       none
+    badge                     0%        0%            0%       none
+    attic (table)             0%        0%            0%       none
+    lamp                      0%        0%            0%       none
+    dragon                    0%        0%            0%       none
+
+    ATTEMPTS NEEDED   mean  50% by  90% by  99% by     worst
+    coins                1       1       1       1         1
+    egg              never   never   never   never  no limit
+    sled             never   never   never   never  no limit
+    badge            never   never   never   never  no limit
+    attic (table)    never   never   never   never  no limit
+    lamp             never   never   never   never  no limit
+    dragon           never   never   never   never  no limit
+
+    UNREACHABLE
+    egg: it needs a random number that the range doesn't have
+    sled: its weight is 0
+    badge: with these guarantees, its turn never comes
+    attic: no table gives or rolls it
+    lamp: it's only in tables that are unreachable
+    dragon: no table gives or rolls it
+
+    SHOWN TO PLAYERS
+    dragon 0%: exact
+
+    6 problems found.
+
+    """
+
+  expect_result(tables, "", CommandResult { exit_code: 1, stdout: report })
+}
+
 test "a retired prize is listed, but isn't a problem" with scenarios {
   tables = """
     table chest
