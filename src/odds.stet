@@ -9,8 +9,8 @@ import ./track { Move, Track }
 pub data Wait { ever: Fraction, mean: Fraction? }
 
 pub fn first_hit(track: Track) -> Wait {
-  has_hope = track.can_hit()
-  wait = walk(track, 0, move => not move.is_hit and has_hope[move.next])
+  can_hit = track.can_hit()
+  wait = walk(track, 0, move => not move.is_hit and can_hit[move.next])
   ever = wait.expected(track, move => move.is_hit)
   Wait { ever, mean: if ever.is_one() { wait.expected(track, _ => true) } else { none } }
 }

@@ -109,7 +109,8 @@ test "the bounds hold the exact chance, and give the exact count" (sample: Sampl
 
   found = find(hits, odds.first_hit(hits).ever, 50)
   for at, rank in Rank.all {
-    expect count_exactly(hits, rank, 50) == if found[at] is :attempts(n) { n } else { none }
+    expect count_exactly(hits, rank, 50)
+      == if found[at] is :not_ever { Percentile.more_than(50) } else { found[at] }
     if found[at] is not :not_ever and count_closely(hits, rank, 50) is some(wait) {
       expect wait == found[at]
     }

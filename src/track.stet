@@ -54,6 +54,8 @@ pub fn of_route(chain: Chain, route: [PrizeId]) -> Track {
 
 // Which states lead to which, by the moves that pass a test.
 pub fn Track.graph(self, test: fn(Move) -> Bool) -> graph.Graph {
+  claim result.node_count == @states.size
+
   graph.Graph.of(@states, (edges, state) => {
     for ticket in state.tickets {
       if test(ticket.value) { edges.add(ticket.value.next) }
