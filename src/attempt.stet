@@ -3,13 +3,18 @@ import big { Nat }
 import ./climbing
 import ./dice { Generator }
 import ./lottery { Chance, Lottery, Ticket, weight_for, weight_of }
-import ./script { Climb, Entry, Guarantee, PrizeId, Script, Span, Table }
+import ./script { Climb, Counter, Entry, Guarantee, PrizeId, Script, Span, Table }
 
 // All that the game keeps about a player between attempts.
 pub data Memory {
-  misses: List<Int>,             // for each guarantee's or climb's counter
+  counts: List<Int>,             // of misses in a row, for each counter
   avoided: List<List<PrizeId>>,  // for each table that avoids repeats
 }
+
+pub fn Memory.count(self, counter: Counter) -> Int { @counts[counter.id] }
+
+// Whether the counter's guarantee is due, or its climb's entry is raised.
+pub fn Memory.has_reached(self, counter: Counter) -> Bool { @count(counter) >= counter.threshold }
 
 // The tables that an attempt rolled, in order, and then the reward that it gave.
 pub type Path = List<PrizeId>
@@ -19,11 +24,10 @@ pub data TooManyPaths {}
 pub const max_nesting = 1000
 
 pub fn new_player(script: Script) -> Memory {
-  claim result.misses.size == script.counters and result.avoided.size == script.histories
-  claim result.misses.all(misses => misses == 0)
-    and result.avoided.all(history => history.is_empty())
+  claim result.counts.size == script.counters and result.avoided.size == script.histories
+  claim result.counts.all(count => count == 0) and result.avoided.all(history => history.is_empty())
 
-  Memory { misses: List.filled(script.counters, 0), avoided: List.filled(script.histories, []) }
+  Memory { counts: List.filled(script.counters, 0), avoided: List.filled(script.histories, []) }
 }
 
 // The chance that an attempt which has come to `path[at]` goes on just as the path does.
@@ -49,7 +53,7 @@ pub spec fn pick_chance(
   pick: PrizeId,
 ) -> Chance {
   due = table.guarantees.find_where(rule => {
-    memory.misses.get(rule.counter) is some(misses) and misses >= rule.misses
+    memory.counts.get(rule.counter.id) is some(count) and count >= rule.counter.threshold
   })
 
   if due is some(at) {
@@ -73,7 +77,7 @@ spec fn on_offer(table: Table, memory: Memory) -> [Ticket<PrizeId>] {
 
 spec fn weight_now(table: Table, memory: Memory, entry: Entry) -> Nat {
   climb = table.climbs.first_where(each => each.entry == entry) else return entry.weight
-  climbing.weight(climb, memory.misses.get(climb.counter) else 0)
+  climbing.weight(climb, memory.counts.get(climb.counter.id) else 0)
 }
 
 // The chance that an attempt goes this way.
@@ -175,12 +179,12 @@ pub fn picks(table: Table, memory: Memory, generator: Generator?) -> Lottery<Pri
 
 pub spec fn has_due_guarantee(table: Table, memory: Memory) -> Bool {
   any rule in table.guarantees {
-    memory.misses.get(rule.counter) is some(misses) and misses >= rule.misses
+    memory.counts.get(rule.counter.id) is some(count) and count >= rule.counter.threshold
   }
 }
 
 pub fn due_guarantee(table: Table, memory: Memory) -> read Guarantee? {
-  table.guarantees.first_where(rule => memory.misses[rule.counter] >= rule.misses)
+  table.guarantees.first_where(rule => memory.has_reached(rule.counter))
 }
 
 // How many of a roll's slots each entry has, if no guarantee is due.
@@ -212,7 +216,7 @@ fn current_weight(table: Table, memory: Memory, entry: Entry) -> Nat {
   claim result == weight_now(table, memory, entry)
 
   climb = table.climbs.first_where(each => each.entry == entry) else return entry.weight
-  climbing.weight(climb, memory.misses[climb.counter])
+  climbing.weight(climb, memory.count(climb.counter))
 }
 
 // The table that a path rolled at this position.
@@ -220,29 +224,33 @@ spec fn table_at(script: Script, path: [PrizeId], at: Int) -> Table? {
   script.prizes.get(try path.get(at))?.table
 }
 
-// What a counter holds after the path's first `rolls` rolls.
-spec fn misses_after(script: Script, path: [PrizeId], rolls: Int, counter: Int, was: Int) -> Int {
+// What the counter with this id holds after the path's first `rolls` rolls.
+spec fn count_after(script: Script, path: [PrizeId], rolls: Int, id: Int, was: Int) -> Int {
   if not 0 < rolls <= path.size { return was }
-  misses = misses_after(script, path, rolls - 1, counter, was)
-  table = table_at(script, path, rolls - 1) else return misses
+  count = count_after(script, path, rolls - 1, id, was)
+  table = table_at(script, path, rolls - 1) else return count
   led_to = path[rolls..]
-  climbed(table.climbs, led_to, counter, counted(table.guarantees, led_to, counter, misses))
+  after_climbs(table.climbs, led_to, id, after_guarantees(table.guarantees, led_to, id, count))
 }
 
 // A hit, however far down, starts a guarantee's count again. A miss adds one, until it's due.
-spec fn counted(rules: [Guarantee], led_to: [PrizeId], counter: Int, was: Int) -> Int {
+spec fn after_guarantees(rules: [Guarantee], led_to: [PrizeId], id: Int, was: Int) -> Int {
   rule = rules.last() else return was
-  misses = counted(rules[..rules.size - 1], led_to, counter, was)
-  if rule.counter != counter { return misses }
-  if rule.hits.any(hit => led_to.has(hit)) { 0 } else { max(misses, min(misses + 1, rule.misses)) }
+  count = after_guarantees(rules[..rules.size - 1], led_to, id, was)
+  if rule.counter.id != id { return count }
+  if is_hit(rule.counter, led_to) { 0 } else { max(count, min(count + 1, rule.counter.threshold)) }
 }
 
 // A climb counts in the same way, whatever decided the roll.
-spec fn climbed(climbs: [Climb], led_to: [PrizeId], counter: Int, was: Int) -> Int {
+spec fn after_climbs(climbs: [Climb], led_to: [PrizeId], id: Int, was: Int) -> Int {
   climb = climbs.last() else return was
-  misses = climbed(climbs[..climbs.size - 1], led_to, counter, was)
-  if climb.counter != counter { return misses }
-  if climb.hits.any(hit => led_to.has(hit)) { 0 } else { climbing.next_count(climb, misses) }
+  count = after_climbs(climbs[..climbs.size - 1], led_to, id, was)
+  if climb.counter.id != id { return count }
+  if is_hit(climb.counter, led_to) { 0 } else { climbing.next_count(climb, count) }
+}
+
+spec fn is_hit(counter: Counter, led_to: [PrizeId]) -> Bool {
+  counter.hits.any(hit => led_to.has(hit))
 }
 
 // What a history holds after the path's first `rolls` rolls.
@@ -281,8 +289,7 @@ pub fn remember(script: Script, memory: Memory, path: [PrizeId]) -> Memory {
   for at, id in path {
     table = script.prizes[id].table else continue
     led_to = path[at + 1..]
-    count_misses(edit next.misses, table.guarantees, led_to)
-    count_climbs(edit next.misses, table.climbs, led_to)
+    count_roll(edit next.counts, table, led_to)
     if table.avoidance is some(rule) {
       note_pick(edit next.avoided[rule.history], rule.span, table, led_to[0])
     }
@@ -298,39 +305,40 @@ spec fn Memory.comes_from(
   path: [PrizeId],
   rolls: Int,
 ) -> Bool {
-  @misses.size == earlier.misses.size
+  @counts.size == earlier.counts.size
     and @avoided.size == earlier.avoided.size
-    and (every at, was in earlier.misses {
-      @misses[at] == misses_after(script, path, rolls, at, was)
+    and (every at, was in earlier.counts {
+      @counts[at] == count_after(script, path, rolls, at, was)
     })
     and every at, was in earlier.avoided {
       @avoided[at] == avoided_after(script, path, rolls, at, was)
     }
 }
 
-// Counting past the point where a guarantee is due would only add states that act alike.
-fn count_misses(edit counters: List<Int>, rules: [Guarantee], led_to: [PrizeId]) {
-  claim counters.size == old counters.size
-    and every at, was in old counters { counters[at] == counted(rules, led_to, at, was) }
+// Guarantees and climbs only differ in where the count stops: once the guarantee is due, or the
+// entry is at its limit. Counting on from there would only add states that act alike.
+fn count_roll(edit counts: List<Int>, table: Table, led_to: [PrizeId]) {
+  claim counts.size == old counts.size and every id, was in old counts {
+    counts[id]
+      == after_climbs(table.climbs, led_to, id, after_guarantees(table.guarantees, led_to, id, was))
+  }
 
-  for rule in rules {
-    edit misses = counters[rule.counter]
-    if led_to.any(prize => rule.hits.has(prize)) {
-      misses = 0
-    } else if misses < rule.misses {
-      misses += 1
-    }
+  for rule in table.guarantees {
+    advance(edit counts, rule.counter, led_to, count => count >= rule.counter.threshold)
+  }
+
+  for climb in table.climbs {
+    advance(edit counts, climb.counter, led_to, count => climbing.is_at_limit(climb, count))
   }
 }
 
-fn count_climbs(edit counters: List<Int>, climbs: [Climb], led_to: [PrizeId]) {
-  claim counters.size == old counters.size
-    and every at, was in old counters { counters[at] == climbed(climbs, led_to, at, was) }
-
-  for climb in climbs {
-    edit misses = counters[climb.counter]
-    is_hit = led_to.any(prize => climb.hits.has(prize))
-    misses = if is_hit { 0 } else { climbing.count_miss(climb, misses) }
+// A hit starts the count again, and a miss adds one unless the count has stopped.
+fn advance(edit counts: [Int], counter: Counter, led_to: [PrizeId], stops_at: fn(Int) -> Bool) {
+  edit count = counts[counter.id]
+  if led_to.any(prize => counter.hits.has(prize)) {
+    count = 0
+  } else if not stops_at(count) {
+    count += 1
   }
 }
 

@@ -4,7 +4,7 @@ import ./script { Climb }
 
 // The written weight, and a step for each miss from the Nth on, but no more than the limit.
 pub spec fn weight_at(climb: Climb, count: Int) -> Int {
-  steps = max(count - climb.misses + 1, 0)
+  steps = max(count - climb.counter.threshold + 1, 0)
   raised = climb.entry.weight.value() + climb.step.value() * steps
   if climb.limit is some(limit) { min(raised, limit.value()) } else { raised }
 }
@@ -12,11 +12,12 @@ pub spec fn weight_at(climb: Climb, count: Int) -> Int {
 // What the entry weighs when its climb has counted this many misses.
 pub fn weight(climb: Climb, count: Int) -> Nat {
   claim result.value() == weight_at(climb, count)
-  claim if count < climb.misses { result == climb.entry.weight }
+  claim if count < climb.counter.threshold { result == climb.entry.weight }
   claim if climb.limit is some(limit) { result.value() <= limit.value() }
 
-  if count < climb.misses { return climb.entry.weight }
-  raised = climb.entry.weight.add(climb.step.mul(Nat.from_u64(u64(count - climb.misses + 1))))
+  if count < climb.counter.threshold { return climb.entry.weight }
+  raised =
+    climb.entry.weight.add(climb.step.mul(Nat.from_u64(u64(count - climb.counter.threshold + 1))))
   if climb.limit is some(limit) and limit.compare(raised) < 0 { limit } else { raised }
 }
 
@@ -29,18 +30,16 @@ pub spec fn next_count(climb: Climb, count: Int) -> Int {
   }
 }
 
-pub fn count_miss(climb: Climb, count: Int) -> Int {
-  claim result == next_count(climb, count)
+// Whether the count has stopped, because the entry can climb no higher.
+pub fn is_at_limit(climb: Climb, count: Int) -> Bool {
+  spec next = if result { count } else { count + 1 }
+  claim next == next_count(climb, count)
 
   // A miss never lowers the weight, and stopping the count takes nothing from a player.
-  claim weight_at(climb, result) >= weight_at(climb, count)
+  claim weight_at(climb, next) >= weight_at(climb, count)
   claim every more: Size {
-    weight_at(climb, result + more) == weight_at(climb, count + 1 + more)
+    weight_at(climb, next + more) == weight_at(climb, count + 1 + more)
   }
 
-  if climb.limit is some(limit) and weight(climb, count).compare(limit) == 0 {
-    count
-  } else {
-    count + 1
-  }
+  climb.limit is some(limit) and weight(climb, count).compare(limit) == 0
 }

@@ -29,10 +29,10 @@ spec fn is_raised_roll(
   climb: Climb,
   memory: Memory,
 ) -> Bool {
-  is_open_roll(script, id, table, memory) and count_in(memory, climb) >= climb.misses
+  is_open_roll(script, id, table, memory) and count_in(memory, climb) >= climb.counter.threshold
 }
 
-spec fn count_in(memory: Memory, climb: Climb) -> Int { memory.misses.get(climb.counter) else 0 }
+spec fn count_in(memory: Memory, climb: Climb) -> Int { memory.counts.get(climb.counter.id) else 0 }
 
 spec fn chance_in(script: Script, table: Table, climb: Climb, memory: Memory) -> Chance {
   attempt.pick_chance(table, memory, script.generator, climb.entry.prize)
@@ -127,7 +127,7 @@ pub fn find(script: Script, chain: Chain) -> List<ClimbCheck> {
     }
   }
 
-  checks.sort_by(check => check.climb.counter)
+  checks.sort_by(check => check.climb.counter.id)
   checks
 }
 
@@ -186,14 +186,14 @@ fn check_climb(
 }
 
 spec fn Roll.is_improved(self, script: Script, table: Table, climb: Climb) -> Bool {
-  count_in(@memory, climb) >= climb.misses
+  count_in(@memory, climb) >= climb.counter.threshold
     and written_chance_in(script, table, climb, @memory).is_below(@chance_for(climb))
 }
 
 fn Roll.has_gain(self, script: Script, table: Table, climb: Climb) -> Bool {
   claim result == @is_improved(script, table, climb)
 
-  if @memory.misses[climb.counter] < climb.misses { return false }
+  if not @memory.has_reached(climb.counter) { return false }
   unraised = Table { ..table, climbs: table.climbs.filter(other => other.entry != climb.entry) }
   written = entry_chance(attempt.picks(unraised, @memory, script.generator), climb)
   raised = entry_chance(@picks, climb)
@@ -218,14 +218,14 @@ spec fn Roll.chance_for(self, climb: Climb) -> Chance {
 
 spec fn is_highest(best: Peak?, rolls: [Roll], climb: Climb) -> Bool {
   (if best is some(peak) {
-    peak.misses >= climb.misses and any roll in rolls {
+    peak.misses >= climb.counter.threshold and any roll in rolls {
       is_at(peak, roll.chance_for(climb), count_in(roll.memory, climb))
     }
   } else {
     true
   })
     and every roll in rolls {
-      if count_in(roll.memory, climb) >= climb.misses {
+      if count_in(roll.memory, climb) >= climb.counter.threshold {
         is_under(best, roll.chance_for(climb), count_in(roll.memory, climb))
       }
     }
@@ -238,8 +238,8 @@ fn highest(rolls: [Roll], climb: Climb) -> Peak? {
   for at, roll in rolls {
     invariant is_highest(best, rolls[..at], climb)
 
-    misses = roll.memory.misses[climb.counter]
-    if misses < climb.misses { continue }
+    if not roll.memory.has_reached(climb.counter) { continue }
+    misses = roll.memory.count(climb.counter)
     peak = Peak { chance: entry_chance(roll.picks, climb), misses }
     if peak.chance.is_zero() { continue }
     if best is not some(earlier) or peak.beats(earlier) { best = peak }

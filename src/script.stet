@@ -19,20 +19,21 @@ pub data Table {
 
 pub data Entry { weight: Nat, prize: PrizeId }
 
-// Once this many rolls of its table in a row have led to none of `hits`, the table picks `prize`.
-pub data Guarantee { misses: Int, hits: List<PrizeId>, prize: PrizeId, counter: Size }
-
-// Once this many rolls of its table in a row have led to none of `hits`, the entry gains a step of
-// weight, and another with each further miss. Its limit is its `up to` or its table's ceiling,
-// whichever is lower.
-pub data Climb {
-  misses: Int,
+// The `after N misses of A or B` of a guarantee or a climb. It counts the rolls of its table in a
+// row that have led to none of `hits`.
+pub data Counter {
+  id: Size,        // where its count is in `Memory.counts`
+  threshold: Int,  // the N, from which the rule applies
   hits: List<PrizeId>,
-  entry: Entry,
-  step: Nat,
-  limit: Nat?,
-  counter: Size,
-} where misses >= 1 and (limit is not some(most) or most.compare(entry.weight) > 0)
+}
+
+// Once its counter has reached the threshold, the table picks `prize`.
+pub data Guarantee { counter: Counter, prize: PrizeId }
+
+// Once its counter has reached the threshold, the entry gains a step of weight, and another with
+// each further miss. Its limit is its `up to` or its table's ceiling, whichever is lower.
+pub data Climb { counter: Counter, entry: Entry, step: Nat, limit: Nat? }
+  where counter.threshold >= 1 and (limit is not some(most) or most.compare(entry.weight) > 0)
 
 // The table leaves out its last few picks, or all of them until every entry has come up.
 pub data Avoidance { span: Span, history: Size }

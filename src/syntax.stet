@@ -4,7 +4,8 @@ import graph
 import ./dice { Generator, Reduction }
 import ./digits
 import ./script {
-  Avoidance, Basis, Climb, Entry, Guarantee, Listing, Prize, PrizeId, Promise, Script, Span, Table,
+  Avoidance, Basis, Climb, Counter, Entry, Guarantee, Listing, Prize, PrizeId, Promise, Script,
+  Span, Table,
 }
 import ./shown
 import ./statements { Mistake }
@@ -14,16 +15,7 @@ data Mention { line: Int, prize: PrizeId, needs: Need }
 type Need = a_table | a_reward | in_a_table
 
 // A climb's entry and its table's ceiling may be further down, so it's also finished at the end.
-data ClimbLine {
-  line: Int,
-  table: PrizeId,
-  misses: Int,
-  hits: List<PrizeId>,
-  prize: PrizeId,
-  step: Nat,
-  max: Nat?,
-  counter: Size,
-}
+data ClimbLine { line: Int, table: PrizeId, counter: Counter, prize: PrizeId, step: Nat, max: Nat? }
 
 type Reader {
   line: Int = 0,
@@ -116,32 +108,37 @@ fn find_raise(words: [Str]) -> Int? {
   none
 }
 
-// Reads `after N misses`, and the names that may follow it as `of A or B`.
-fn Reader.read_misses(edit self, words: [Str], malformed: Mistake) -> (Int, List<PrizeId>) {
+// Reads `after N misses`, and the names that may follow it as `of A or B`, as the next counter.
+fn Reader.read_counter(edit self, words: [Str], malformed: Mistake) -> Counter {
   if words[2] is not "miss" | "misses" { fail malformed }
-  misses = @read_count(words[1])
+  threshold = @read_count(words[1])
   var hits = List<PrizeId>()
   for at in 3..words.size by 2 {
     if words.size % 2 == 0 or words[at] != if at == 3 { "of" } else { "or" } { fail malformed }
     hits.push(@mention(words[at + 1], :in_a_table))
   }
 
-  (misses, hits)
+  counter = Counter { id: @counters, threshold, hits }
+  @counters += 1
+  counter
+}
+
+// A line that names no hits counts its own prize.
+fn with_default_hit(take counter: Counter, prize: PrizeId) -> Counter {
+  if counter.hits.is_empty() { Counter { ..counter, hits: [prize] } } else { counter }
 }
 
 fn Reader.read_guarantee(edit self, words: [Str]) {
   malformed = @mistake("expected `after N misses [of NAME or NAME] give REWARD`, or `roll TABLE`")
   if words.size < 5 { fail malformed }
-  (misses, hits) = @read_misses(words[..words.size - 2], malformed)
+  counter = @read_counter(words[..words.size - 2], malformed)
   prize = @read_pick(words[words.size - 2], words[words.size - 1])
-  guarantee = Guarantee { misses, hits: hits_or(hits, prize), prize, counter: @counters }
-  @open_table().guarantees.push(guarantee)
-  @counters += 1
+  @open_table().guarantees.push(Guarantee { counter: with_default_hit(counter, prize), prize })
 }
 
 fn Reader.read_climb(edit self, condition: [Str], action: [Str]) {
   malformed = @mistake("expected `after N misses [of NAME or NAME] raise NAME by STEP [up to MAX]`")
-  (misses, hits) = @read_misses(condition, malformed)
+  counter = @read_counter(condition, malformed)
   max: Nat? = match action {
     [_, _, "by", _] => none
     [_, _, "by", _, "up", "to", number] =>
@@ -153,21 +150,13 @@ fn Reader.read_climb(edit self, condition: [Str], action: [Str]) {
   climb = ClimbLine {
     line: @line,
     table: @open_table_id(),
-    misses,
-    hits: hits_or(hits, prize),
+    counter: with_default_hit(counter, prize),
     prize,
     step: @read_above_zero(action[3], "a step"),
     max,
-    counter: @counters,
   }
 
   @climbs.push(climb)
-  @counters += 1
-}
-
-// A line that names no hits counts its own prize.
-fn hits_or(named: [PrizeId], prize: PrizeId) -> List<PrizeId> {
-  if named.is_empty() { [prize] } else { copy named }
 }
 
 fn Reader.read_avoidance(edit self, words: [Str]) {
@@ -318,7 +307,7 @@ fn check_table(prize: Prize, line: Int) {
 }
 
 fn add_climb(edit prizes: [Prize], written: ClimbLine) {
-  ClimbLine { line, misses, hits, prize, step, max, counter, .. } = written
+  ClimbLine { line, counter, prize, step, max, .. } = written
   name = prizes[prize].name
   edit table = prizes[written.table].table else panic("a climb is below a table")
   [entry] = table.entries.filter(each => each.prize == prize)
@@ -333,7 +322,7 @@ fn add_climb(edit prizes: [Prize], written: ClimbLine) {
     fail Mistake { line, message: "{what} has to be above {name}'s weight of {entry.weight}" }
   }
 
-  table.climbs.push(Climb { misses, hits, entry, step, limit, counter })
+  table.climbs.push(Climb { counter, entry, step, limit })
 }
 
 // None is no limit.

@@ -61,8 +61,8 @@ test "the random range includes its largest number" {
 test "a guarantee counts its own prize as a hit, unless it names others" {
   script = parse("table t\n1 give a\nafter 9 misses give b\nafter 1 miss of a or b give c")
   expect script.prizes[0].table?.guarantees == [
-    Guarantee { misses: 9, hits: [2], prize: 2, counter: 0 },
-    Guarantee { misses: 1, hits: [1, 2], prize: 3, counter: 1 },
+    Guarantee { counter: Counter { id: 0, threshold: 9, hits: [2] }, prize: 2 },
+    Guarantee { counter: Counter { id: 1, threshold: 1, hits: [1, 2] }, prize: 3 },
   ]
 }
 
@@ -80,23 +80,22 @@ test "a malformed guarantee is refused" {
 test "a climb may come before its entry and its ceiling" {
   script = parse("table t\nafter 3 misses raise a by 2 up to 9\n0 give a\n1 give b\nceiling 7")
   (step, limit) = (Nat.from_u64(2), Nat.from_u64(7))
-  expect script.prizes[0].table?.climbs
-    == [Climb { misses: 3, hits: [1], entry: entry(0, 1), step, limit, counter: 0 }]
+  expect script.prizes[0].table?.climbs == [
+    Climb { counter: Counter { id: 0, threshold: 3, hits: [1] }, entry: entry(0, 1), step, limit },
+  ]
 }
 
 test "a prize may have the name of any keyword" {
   name = each("raise", "by", "up", "to", "of", "or", "ceiling")
   rule = "table t\n1 give a\n1 give {name}\nafter 2 misses of {name} or {name}"
   expect parse("{rule} give {name}").prizes[0].table?.guarantees
-    == [Guarantee { misses: 2, hits: [2, 2], prize: 2, counter: 0 }]
+    == [Guarantee { counter: Counter { id: 0, threshold: 2, hits: [2, 2] }, prize: 2 }]
   expect parse("{rule} raise {name} by 1").prizes[0].table?.climbs == [
     Climb {
-      misses: 2,
-      hits: [2, 2],
+      counter: Counter { id: 0, threshold: 2, hits: [2, 2] },
       entry: entry(1, 2),
       step: Nat.from_u64(1),
       limit: none,
-      counter: 0,
     },
   ]
 }
