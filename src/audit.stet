@@ -1,5 +1,5 @@
 // Works out everything that a report says about a script.
-import ./chain { Allowance, Chain, Refusal }
+import ./chain { Allowance, Chain, Refusal, explore, explore_unbiased, prize_weight }
 import ./drought { DryRun }
 import ./fraction { Fraction }
 import ./merging
@@ -28,7 +28,7 @@ pub data Audit {
 pub data PrizeOdds {
   first: Fraction,  // on a new player's first attempt
   long_run: Fraction,
-  fair_long_run: Fraction?,  // with perfect random numbers, if the script has a limited range
+  unbiased_long_run: Fraction?,  // with perfect random numbers, if the script has a limited range
   wait: Wait,
   percentiles: List<Percentile>,  // for each of `Rank.all`
   worst_wait: Int?,
@@ -101,26 +101,26 @@ pub fn run(script: Script, allowance: Allowance, horizon: Horizon) -> Audit {
     }
   }
 
-  states = chain.explore(script, allowance)
-  fair_states = with_perfect_numbers(script, allowance)
-  families = twins.families(states, fair_states, script.prizes.size)
+  chain = explore(script, allowance)
+  unbiased = explore_unbiased(script, allowance)
+  families = twins.families(chain, unbiased, script.prizes.size)
   var prizes = List<PrizeOdds>(), unreachable = List<Unreachable>(), still_awarded = List<PrizeId>()
   for prize in 0..script.prizes.size {
     invariant prizes.size == prize
-      and every id, each in prizes { each.is_true_of(states, id, horizon) }
+      and every id, each in prizes { each.is_true_of(chain, id, horizon) }
     invariant are_unreachable(unreachable, script, prize)
       and unreachable.all_distinct(lost => lost.prize)
     invariant are_still_awarded(still_awarded, script, prize)
       and still_awarded.all_distinct(each => each)
 
     if families[..prize].find(families[prize]) is some(twin) {
-      proof prizes[twin].is_true_of_twin(states, twin, prize, horizon)
+      proof prizes[twin].is_true_of_twin(chain, twin, prize, horizon)
       prizes.push(prizes[twin])
     } else {
-      prizes.push(odds_of(states, fair_states, prize, horizon))
+      prizes.push(odds_of(chain, unbiased, prize, horizon))
     }
 
-    if reach.obstacle(script, states, fair_states, prize) is some(obstacle) {
+    if reach.obstacle(script, chain, unbiased, prize) is some(obstacle) {
       unreachable.push(Unreachable { prize, obstacle })
     } else if script.retired.has(prize) {
       still_awarded.push(prize)
@@ -128,14 +128,14 @@ pub fn run(script: Script, allowance: Allowance, horizon: Horizon) -> Audit {
   }
 
   Audit {
-    states: states.states.size,
+    states: chain.states.size,
     prizes,
-    climbs: peaks.find(script, states),
+    climbs: peaks.find(script, chain),
     unreachable,
     still_awarded,
-    promises: script.promises.map(promise => check_promise(states, promise)),
+    promises: script.promises.map(promise => check_promise(chain, promise)),
     listings: script.listings.map(listing => check_listing(listing, prizes[listing.prize])),
-    chain: proof_only(states),
+    chain: proof_only(chain),
   }
 }
 
@@ -156,65 +156,51 @@ spec fn are_still_awarded(listed: [PrizeId], script: Script, count: Int) -> Bool
 
 // The long-run odds, the mean and a percentile of "never" aren't covered, since their equations are
 // only tested.
-spec fn PrizeOdds.is_true_of(self, states: Chain, prize: PrizeId, horizon: Int) -> Bool {
-  new_player = states.states[0]
-  @first.is_ratio(chain.prize_weight(new_player.tickets, prize), new_player.total.value())
+spec fn PrizeOdds.is_true_of(self, chain: Chain, prize: PrizeId, horizon: Int) -> Bool {
+  new_player = chain.states[0]
+  @first.is_ratio(prize_weight(new_player.tickets, prize), new_player.total.value())
     and (any hits: Track {
-      hits.is_view_of(states, prize) and are_percentiles(@percentiles, hits)
+      hits.is_view_of(chain, prize) and are_percentiles(@percentiles, hits)
     })
     and (every wait in @percentiles { wait.keeps_to(horizon) })
     and every limit: Int {
       (@worst_wait is some(worst) and worst <= limit)
-        == not can_go_without(states.script, prize, limit)
+        == not can_go_without(chain.script, prize, limit)
     }
 }
 
-proof fn PrizeOdds.is_true_of_twin(self, states: Chain, a: PrizeId, b: PrizeId, horizon: Int) {
-  require @is_true_of(states, a, horizon), twins.are_twins(states.states, a, b)
-  claim @is_true_of(states, b, horizon)
+proof fn PrizeOdds.is_true_of_twin(self, chain: Chain, a: PrizeId, b: PrizeId, horizon: Int) {
+  require @is_true_of(chain, a, horizon), twins.are_twins(chain.states, a, b)
+  claim @is_true_of(chain, b, horizon)
 
-  twins.have_same_first_chance(states, a, b)
-  twins.have_same_tracks(states, a, b)
-  twins.have_same_misses(states, a, b)
+  twins.have_same_first_chance(chain, a, b)
+  twins.have_same_tracks(chain, a, b)
+  twins.have_same_misses(chain, a, b)
 }
 
-// The script fits the allowance, but the one that its bias is measured against doesn't.
-pub data NoBaseline { refusal: Refusal }
+fn track_of(chain: Chain, prize: PrizeId) -> Track { merging.merged(track.of(chain, prize)) }
 
-fn with_perfect_numbers(script: Script, allowance: Allowance) -> Chain? {
-  if script.generator is none { return none }
-  chain.explore(Script { ..script, generator: none }, allowance) catch refusal {
-    fail NoBaseline { refusal }
-  }
-}
+fn odds_of(chain: Chain, unbiased: Chain?, prize: PrizeId, horizon: Horizon) -> PrizeOdds {
+  claim if succeeds { result.is_true_of(chain, prize, horizon) }
 
-fn track_of(states: Chain, prize: PrizeId) -> Track { merging.merged(track.of(states, prize)) }
-
-fn odds_of(states: Chain, fair_states: Chain?, prize: PrizeId, horizon: Horizon) -> PrizeOdds {
-  claim if succeeds { result.is_true_of(states, prize, horizon) }
-
-  hits = track_of(states, prize)
+  hits = track_of(chain, prize)
   wait = odds.first_hit(hits)
   PrizeOdds {
-    first: states.states[0].chance(outcome => outcome.path.has(prize)),
-    long_run: routes.long_run(states, prize, hits),
-    fair_long_run: if fair_states is some(fair) {
-      routes.long_run(fair, prize, track_of(fair, prize))
-    } else {
-      none
-    },
+    first: chain.states[0].chance(outcome => outcome.path.has(prize)),
+    long_run: routes.long_run(chain, prize, hits),
+    unbiased_long_run: unbiased.map(each => routes.long_run(each, prize, track_of(each, prize))),
     wait,
     percentiles: percentiles.find(hits, wait.ever, horizon),
-    worst_wait: drought.worst_wait(states, prize),
+    worst_wait: drought.worst_wait(chain, prize),
   }
 }
 
-fn check_promise(states: Chain, promise: Promise) -> PromiseCheck {
+fn check_promise(chain: Chain, promise: Promise) -> PromiseCheck {
   claim result.promise == promise
   claim (result.counterexample is none)
-    == not can_go_without(states.script, promise.prize, promise.within)
+    == not can_go_without(chain.script, promise.prize, promise.within)
 
-  PromiseCheck { promise, counterexample: drought.dry_run(states, promise.prize, promise.within) }
+  PromiseCheck { promise, counterexample: drought.dry_run(chain, promise.prize, promise.within) }
 }
 
 fn check_listing(listing: Listing, prize: PrizeOdds) -> ListingCheck {

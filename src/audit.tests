@@ -48,7 +48,7 @@ test "each prize gets the figures that it would if it were solved alone" (sample
     return
   }
 
-  states = chain.explore(script, 100)
-  fair_states = with_perfect_numbers(script, 100)
-  for id, prize in found.prizes { expect prize == odds_of(states, fair_states, id, 50) }
+  chain = explore(script, 100)
+  unbiased = explore_unbiased(script, 100)
+  for id, prize in found.prizes { expect prize == odds_of(chain, unbiased, id, 50) }
 }

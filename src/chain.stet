@@ -119,6 +119,18 @@ pub fn explore(script: Script, allowance: Allowance) -> Chain {
   chain
 }
 
+// The unbiased game can be too large even if the real one isn't.
+pub data UnbiasedRefusal { refusal: Refusal }
+
+// The same game with perfect random numbers, which its bias is measured against. Returns none if
+// its numbers are already perfect.
+pub fn explore_unbiased(script: Script, allowance: Allowance) -> Chain? {
+  if script.generator is none { return none }
+  explore(Script { ..script, generator: none }, allowance) catch refusal {
+    fail UnbiasedRefusal { refusal }
+  }
+}
+
 // The states in which an attempt can roll this table with no guarantee due, so that its weights
 // decide what it picks.
 pub fn Chain.open_rolls(self, id: PrizeId, table: Table) -> List<Int> {

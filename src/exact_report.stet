@@ -75,7 +75,7 @@ fn prize(script: Script, id: PrizeId, odds: PrizeOdds) -> Prize {
     is_table: script.prizes[id].table is not none,
     first_attempt: "{odds.first}",
     long_run: "{odds.long_run}",
-    long_run_without_bias: odds.fair_long_run.map(fair => "{fair}"),
+    long_run_without_bias: odds.unbiased_long_run.map(unbiased => "{unbiased}"),
     ever: "{odds.wait.ever}",
     mean_attempts: odds.wait.mean.map(mean => "{mean}"),
     percentiles: Rank.all.map(rank => waited(rank.percent, odds.percentiles[Int(rank)])),

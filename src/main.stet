@@ -6,7 +6,7 @@ import io
 import system
 import ./attempt
 import ./audit
-import ./chain { Allowance, Refusal }
+import ./chain { Allowance, Refusal, UnbiasedRefusal }
 import ./exact_report
 import ./percentiles { Horizon }
 import ./play { can_get, can_go_without, has_states }
@@ -94,9 +94,9 @@ fn run(options: Options) -> Exit {
         exit: :too_large,
         message: explain(refusal, options.max_states),
       }
-      audit.NoBaseline(baseline) => Failure {
+      UnbiasedRefusal(unbiased) => Failure {
         exit: :too_large,
-        message: "without the bias, {explain(baseline.refusal, options.max_states)}",
+        message: "without the bias, {explain(unbiased.refusal, options.max_states)}",
       }
       solver.Unsolved(_) => Failure { exit: :no_report, message: "the solver gave no exact answer" }
     }

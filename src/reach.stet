@@ -26,14 +26,17 @@ pub fn is_reachable(chain: Chain, prize: PrizeId) -> Bool {
   chain.states.any(state => state.tickets.any(ticket => ticket.value.path.has(prize)))
 }
 
-// Returns none if the prize can be reached. `fair` has the states with perfect random numbers.
-pub fn obstacle(script: Script, chain: Chain, fair: Chain?, prize: PrizeId) -> Obstacle? {
+// Returns none if the prize can be reached.
+pub fn obstacle(script: Script, chain: Chain, unbiased: Chain?, prize: PrizeId) -> Obstacle? {
   claim (result is none) == is_reachable(chain, prize)
   claim if result is some(why) { (why is :retired) == script.retired.has(prize) }
 
   if is_reachable(chain, prize) { return none }
   if script.retired.has(prize) { return :retired }
-  if fair is some(states) and is_reachable(states, prize) { return :random_range }
+  if unbiased is some(unbiased_chain) and is_reachable(unbiased_chain, prize) {
+    return :random_range
+  }
+
   for id, owner in script.prizes {
     if owner.table is some(table) and is_cut_off(chain, id, table, prize) { return :ceiling }
   }

@@ -5,8 +5,7 @@ import ./track
 
 fn why(text: Str, name: Str) -> Obstacle? {
   played = game(text)
-  fair = chain.explore(Script { ..played.script, generator: none }, 100)
-  obstacle(played.script, played.chain, fair, played.id(name))
+  obstacle(played.script, played.chain, played.unbiased(), played.id(name))
 }
 
 test "each obstacle is named" {

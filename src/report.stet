@@ -50,8 +50,8 @@ fn chances(script: Script, audit: Audit) -> Text {
   by_prize(script, headings, id => {
     prize = audit.prizes[id]
     var cells: List<Text> = [percent(prize.first), percent(prize.long_run)]
-    if prize.fair_long_run is some(fair) {
-      cells.extend([percent(fair), change(fair, prize.long_run)])
+    if prize.unbiased_long_run is some(unbiased) {
+      cells.extend([percent(unbiased), change(unbiased, prize.long_run)])
     }
 
     cells

@@ -30,12 +30,12 @@ pub spec fn has_only_twins(families: [Int], states: [Lottery<Outcome>]) -> Bool 
 
 // Gives each of `count` prizes a family, which it shares with those that are its twins in both
 // chains.
-pub fn families(chain: Chain, fair: Chain?, count: Size) -> List<Int> {
+pub fn families(chain: Chain, unbiased: Chain?, count: Size) -> List<Int> {
   claim result.size == count and has_only_twins(result, chain.states)
 
   var found = List.filled(count, 0)
-  if fair is some(other) {
-    for state in other.states {
+  if unbiased is some(unbiased_chain) {
+    for state in unbiased_chain.states {
       invariant found.size == count
 
       found = split(found, state)

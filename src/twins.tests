@@ -1,10 +1,8 @@
 import ./helpers { game }
-import ./script { Script }
 
 fn are_related(text: Str, a: Str, b: Str) -> Bool {
   played = game(text)
-  fair = chain.explore(Script { ..played.script, generator: none }, 100)
-  found = families(played.chain, fair, played.script.prizes.size)
+  found = families(played.chain, played.unbiased(), played.script.prizes.size)
   found[played.id(a)] == found[played.id(b)]
 }
 
