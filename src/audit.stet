@@ -59,9 +59,7 @@ pub fn run(script: Script, allowance: Allowance, horizon: Horizon) -> Audit {
   }
 
   // A prize is called unreachable exactly when no player can ever get it.
-  claim if succeeds {
-    are_unreachable(result.unreachable, script, script.prizes.size)
-  }
+  claim if succeeds { are_unreachable(result.unreachable, script) }
 
   // Of those, just the ones that the script retires are called retired.
   claim if succeeds {
@@ -72,7 +70,7 @@ pub fn run(script: Script, allowance: Allowance, horizon: Horizon) -> Audit {
 
   // The other retired prizes are called still awarded, and no prize is listed twice.
   claim if succeeds {
-    are_still_awarded(result.still_awarded, script, script.prizes.size)
+    are_still_awarded(result.still_awarded, script)
       and result.still_awarded.all_distinct(prize => prize)
       and result.unreachable.all_distinct(lost => lost.prize)
   }
@@ -103,54 +101,34 @@ pub fn run(script: Script, allowance: Allowance, horizon: Horizon) -> Audit {
 
   chain = explore(script, allowance)
   unbiased = explore_unbiased(script, allowance)
-  families = twins.families(chain, unbiased, script.prizes.size)
-  var prizes = List<PrizeOdds>(), unreachable = List<Unreachable>(), still_awarded = List<PrizeId>()
-  for prize in 0..script.prizes.size {
-    invariant prizes.size == prize
-      and every id, each in prizes { each.is_true_of(chain, id, horizon) }
-    invariant are_unreachable(unreachable, script, prize)
-      and unreachable.all_distinct(lost => lost.prize)
-    invariant are_still_awarded(still_awarded, script, prize)
-      and still_awarded.all_distinct(each => each)
-
-    if families[..prize].find(families[prize]) is some(twin) {
-      proof prizes[twin].is_true_of_twin(chain, twin, prize, horizon)
-      prizes.push(prizes[twin])
-    } else {
-      prizes.push(odds_of(chain, unbiased, prize, horizon))
-    }
-
-    if reach.obstacle(script, chain, unbiased, prize) is some(obstacle) {
-      unreachable.push(Unreachable { prize, obstacle })
-    } else if script.retired.has(prize) {
-      still_awarded.push(prize)
-    }
-  }
-
+  prizes = odds_of_each(chain, unbiased, script.prizes.size, horizon)
+  obstacles =
+    List.filled_by(script.prizes.size, prize => reach.obstacle(script, chain, unbiased, prize))
   Audit {
     states: chain.states.size,
     prizes,
     climbs: peaks.find(script, chain),
-    unreachable,
-    still_awarded,
+    unreachable: list_unreachable(obstacles),
+    still_awarded: list_still_awarded(obstacles, script.retired),
     promises: script.promises.map(promise => check_promise(chain, promise)),
     listings: script.listings.map(listing => check_listing(listing, prizes[listing.prize])),
     chain: proof_only(chain),
   }
 }
 
-// Whether these are just the prizes that nobody can get, of the first `count`.
-spec fn are_unreachable(listed: [Unreachable], script: Script, count: Int) -> Bool {
+// Whether these are just the prizes that nobody can get.
+spec fn are_unreachable(listed: [Unreachable], script: Script) -> Bool {
   every prize: PrizeId {
-    listed.any(lost => lost.prize == prize) == (0 <= prize < count and not can_get(script, prize))
+    listed.any(lost => lost.prize == prize)
+      == (0 <= prize < script.prizes.size and not can_get(script, prize))
   }
 }
 
-// Whether these are just the retired prizes that somebody can get, of the first `count`.
-spec fn are_still_awarded(listed: [PrizeId], script: Script, count: Int) -> Bool {
+// Whether these are just the retired prizes that somebody can get.
+spec fn are_still_awarded(listed: [PrizeId], script: Script) -> Bool {
   every prize: PrizeId {
     listed.has(prize)
-      == (0 <= prize < count and script.retired.has(prize) and can_get(script, prize))
+      == (0 <= prize < script.prizes.size and script.retired.has(prize) and can_get(script, prize))
   }
 }
 
@@ -180,6 +158,29 @@ proof fn PrizeOdds.is_true_of_twin(self, chain: Chain, a: PrizeId, b: PrizeId, h
 
 fn track_of(chain: Chain, prize: PrizeId) -> Track { merging.merged(track.of(chain, prize)) }
 
+// Only the first of a family of twins is solved, and the rest share its figures.
+fn odds_of_each(chain: Chain, unbiased: Chain?, count: Size, horizon: Horizon) -> List<PrizeOdds> {
+  claim if succeeds {
+    result.size == count and every id, each in result { each.is_true_of(chain, id, horizon) }
+  }
+
+  families = twins.families(chain, unbiased, count)
+  var prizes = List<PrizeOdds>()
+  for prize in 0..count {
+    invariant prizes.size == prize
+      and every id, each in prizes { each.is_true_of(chain, id, horizon) }
+
+    if families[..prize].find(families[prize]) is some(twin) {
+      proof prizes[twin].is_true_of_twin(chain, twin, prize, horizon)
+      prizes.push(prizes[twin])
+    } else {
+      prizes.push(odds_of(chain, unbiased, prize, horizon))
+    }
+  }
+
+  prizes
+}
+
 fn odds_of(chain: Chain, unbiased: Chain?, prize: PrizeId, horizon: Horizon) -> PrizeOdds {
   claim if succeeds { result.is_true_of(chain, prize, horizon) }
 
@@ -193,6 +194,43 @@ fn odds_of(chain: Chain, unbiased: Chain?, prize: PrizeId, horizon: Horizon) -> 
     percentiles: percentiles.find(hits, wait.ever, horizon),
     worst_wait: drought.worst_wait(chain, prize),
   }
+}
+
+// `obstacles` has each prize's, which is none if players can get it.
+fn list_unreachable(obstacles: [Obstacle?]) -> List<Unreachable> {
+  claim every prize: PrizeId {
+    result.any(lost => lost.prize == prize)
+      == (0 <= prize < obstacles.size and obstacles[prize] is not none)
+  }
+
+  claim every lost in result {
+    0 <= lost.prize < obstacles.size and obstacles[lost.prize] == lost.obstacle
+  }
+
+  claim result.all_distinct(lost => lost.prize)
+
+  var listed = List<Unreachable>()
+  for prize, found in obstacles {
+    if found is some(obstacle) { listed.push(Unreachable { prize, obstacle }) }
+  }
+
+  listed
+}
+
+fn list_still_awarded(obstacles: [Obstacle?], retired: [PrizeId]) -> List<PrizeId> {
+  claim every prize: PrizeId {
+    result.has(prize)
+      == (0 <= prize < obstacles.size and obstacles[prize] is none and retired.has(prize))
+  }
+
+  claim result.all_distinct(prize => prize)
+
+  var listed = List<PrizeId>()
+  for prize, obstacle in obstacles {
+    if obstacle is none and retired.has(prize) { listed.push(prize) }
+  }
+
+  listed
 }
 
 fn check_promise(chain: Chain, promise: Promise) -> PromiseCheck {
