@@ -4,12 +4,13 @@
 Some players are shut out by their first attempt, and the rest have a fixed chance each time. So the
 right counts follow from logarithms, and no wait should take more than a moment to work out.
 """
-import json
-import os
 import random
-import subprocess
+import sys
 from decimal import Decimal, getcontext
 from math import ceil
+
+sys.dont_write_bytecode = True  # The import would leave a cache in test/.
+import program
 
 getcontext().prec = 500
 HORIZON = 1_000_000
@@ -28,11 +29,11 @@ def waiting_share(percent):
     return Decimal(100 - percent) / 100
 
 
-def expected_wait(percent, hopeless, miss):
-    """After n attempts, the share that's still waiting is hopeless + (1 - hopeless) * miss^n."""
-    if hopeless >= waiting_share(percent):
+def expected_wait(percent, locked_out, miss):
+    """After n attempts, the share that's still waiting is locked_out + (1 - locked_out) * miss^n."""
+    if locked_out >= waiting_share(percent):
         return {"percent": percent}
-    count = ceil(((waiting_share(percent) - hopeless) / (1 - hopeless)).ln() / miss.ln())
+    count = ceil(((waiting_share(percent) - locked_out) / (1 - locked_out)).ln() / miss.ln())
     return {"percent": percent, **({"attempts": count} if count <= HORIZON else {"more_than": HORIZON})}
 
 
@@ -40,16 +41,14 @@ def compare(rng):
     share = waiting_share(rng.choice([50, 90, 99]))
     count = rng.choice([rng.randint(100, 1000), rng.randint(1000, HORIZON), HORIZON])
     total = 10 ** rng.randint(40, 120)  # The longer the weights, the nearer the tie.
-    hopeless = rng.choice([0, share / 2, share - Decimal(10) ** -rng.randint(10, 30)])
-    miss = ((share - hopeless) / (1 - hopeless)) ** (Decimal(1) / count)
-    shut_out, misses = int(hopeless * total), int(miss * total) + rng.choice([0, 1])
+    locked_out = rng.choice([0, share / 2, share - Decimal(10) ** -rng.randint(10, 30)])
+    miss = ((share - locked_out) / (1 - locked_out)) ** (Decimal(1) / count)
+    shut_out, misses = int(locked_out * total), int(miss * total) + rng.choice([0, 1])
     text = GAME.format(shut_out=shut_out, let_in=total - shut_out, misses=misses, hits=total - misses)
 
-    command = [os.environ["PROGRAM"], "-", "--json"]
-    report = json.loads(subprocess.run(command, input=text, capture_output=True, text=True, timeout=60).stdout)
-    got = next(prize["percentiles"] for prize in report["prizes"] if prize["name"] == "sword")
-    expected = [expected_wait(percent, hopeless, Decimal(misses) / total) for percent in (50, 90, 99)]
-    assert got == expected, f"\n{text}\n     got {got}\nexpected {expected}"
+    prizes = program.prizes(text, exit_code=0 if shut_out else 1)  # Only those who are shut out get coins.
+    expected = [expected_wait(percent, locked_out, Decimal(misses) / total) for percent in (50, 90, 99)]
+    program.check(text, prizes["sword"]["percentiles"], expected)
 
 
 rng = random.Random(1)

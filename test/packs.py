@@ -6,7 +6,7 @@ from collections import Counter
 from fractions import Fraction
 
 sys.dont_write_bytecode = True  # The import would leave a cache in test/.
-import timed
+import program
 
 RARITIES = ["leg", "epic", "rare", "common"]
 PACK = """\
@@ -67,7 +67,7 @@ def compare(rng, reduction):
     weights = {rarity: rng.choices([1, 2, 5], k=rng.randint(100, 200)) for rarity in RARITIES}
     text = PACK.replace("39 misses", f"{rng.randint(20, 30)} misses") + "".join(map(cards, weights, weights.values()))
     text += f"random 0..32767 {reduction}" if reduction else ""
-    prizes = timed.prizes(text)
+    prizes = program.prizes(text)
     for rarity in RARITIES:
         slots = [f"{rarity}{n}" for n, weight in enumerate(weights[rarity], 1) for _ in range(weight)]
         draws = [slots[r % len(slots) if reduction == "modulo" else r * len(slots) // 32768] for r in range(32768)]
@@ -75,14 +75,14 @@ def compare(rng, reduction):
         for figure, names in picks.items():
             for card, count in Counter(names).items():
                 expected = Fraction(prizes[rarity][figure]) * count / len(names)
-                timed.check(text, Fraction(prizes[card][figure]), expected)
+                program.check(text, Fraction(prizes[card][figure]), expected)
         counts = Counter(picks["long_run"])
         means = {(count, prizes[card]["mean_attempts"]) for card, count in counts.items()}
-        timed.check(text, {len(means), len({mean for _, mean in means})}, {len(set(counts.values()))})
+        program.check(text, {len(means), len({mean for _, mean in means})}, {len(set(counts.values()))})
 
 
 rng = random.Random(1)
 for reduction in ["modulo", "scaled", None]:
     compare(rng, reduction)
-timed.check(PACK, timed.report(even_pack(30)), "".join(map(for_each_card, REPORT.splitlines(keepends=True))))
-timed.check(PACK, timed.prizes(even_pack(150))["leg150"]["first_attempt"], "1/12500")
+program.check(PACK, program.report(even_pack(30)), "".join(map(for_each_card, REPORT.splitlines(keepends=True))))
+program.check(PACK, program.prizes(even_pack(150))["leg150"]["first_attempt"], "1/12500")

@@ -5,15 +5,14 @@ The reference is written from README.md. It tries every random number, merges no
 the odds by other equations than the program's, with Python's fractions.
 """
 import json
-import os
 import random
-import subprocess
 import sys
 from collections import Counter
 from fractions import Fraction
 from itertools import zip_longest
 
 sys.dont_write_bytecode = True  # The import would leave a cache in test/.
+import program
 import text_report
 
 TABLES = ["top", "mid", "low"]
@@ -308,8 +307,7 @@ def breaks_promise(states, name, within, example):
 
 
 def run(text, *options):
-    command = [os.environ["PROGRAM"], "-", "--horizon", str(HORIZON), *options]
-    done = subprocess.run(command, input=text, capture_output=True, text=True)
+    done = program.run(text, "--horizon", str(HORIZON), *options)
     return done.returncode, done.stdout
 
 
@@ -335,7 +333,7 @@ def compare(rng, verdicts, has_climbs, has_retired):
     text = with_retired(rng, unlabeled, retired)
 
     def check(got, expected):
-        assert got == expected, f"\n{text}\n     got {got}\nexpected {expected}"
+        program.check(text, got, expected)
 
     code, output = run(text, "--json")
     report = json.loads(output)

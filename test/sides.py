@@ -4,7 +4,7 @@ import random
 import sys
 
 sys.dont_write_bytecode = True  # The import would leave a cache in test/.
-import timed
+import program
 
 HALVES = """\
 table start
@@ -59,14 +59,14 @@ def compare(rng, percent, has_guarantee):
     text += f"  after {steps} misses give mount\n" * has_guarantee
 
     def wait(*options):
-        return next(wait for wait in timed.prizes(text, *options)["mount"]["percentiles"] if wait.pop("percent") == percent)
+        return next(wait for wait in program.prizes(text, *options)["mount"]["percentiles"] if wait.pop("percent") == percent)
 
-    timed.check(text, wait(), {"attempts": steps + 1} if has_guarantee else {})
-    timed.check(text, wait("--horizon", str(steps)), {"more_than": steps})
+    program.check(text, wait(), {"attempts": steps + 1} if has_guarantee else {})
+    program.check(text, wait("--horizon", str(steps)), {"more_than": steps})
 
 
 rng = random.Random(1)
 for percent in (50, 90, 99):
     for has_guarantee in (True, False):
         compare(rng, percent, has_guarantee)
-timed.check(HALVES, timed.report(HALVES), REPORT)
+program.check(HALVES, program.report(HALVES), REPORT)

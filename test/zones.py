@@ -6,7 +6,7 @@ from collections import Counter
 from fractions import Fraction
 
 sys.dont_write_bytecode = True  # The import would leave a cache in test/.
-import timed
+import program
 
 FOUR_ZONES = """\
 table drop
@@ -74,11 +74,11 @@ def compare(rng, zones, misses):
         odds[rare] += share / streak
         odds["coins"] += share - share / streak
     text = "\n".join(lines + ["table purse", "1 give coins"] * (common == "roll purse"))
-    prizes = timed.prizes(text)
-    timed.check(text, {name: Fraction(prizes[name]["long_run"]) for name in odds}, dict(odds))
+    prizes = program.prizes(text)
+    program.check(text, {name: Fraction(prizes[name]["long_run"]) for name in odds}, dict(odds))
 
 
 rng = random.Random(1)
 for zones, misses in [(6, 4), (9, 2), (5, 6), (4, 9), (3, 19), (2, 59)]:
     compare(rng, zones, misses)
-timed.check(FOUR_ZONES, timed.report(FOUR_ZONES), REPORT)
+program.check(FOUR_ZONES, program.report(FOUR_ZONES), REPORT)
