@@ -143,7 +143,7 @@ def expected_peak(table, dice, memories, at):
 
 
 def expected_obstacle(tables, rolls, unbiased, retired, prize):
-    """Returns None for any reason but these three."""
+    """The model only tells these three reasons from the others."""
     if prize in retired:
         return "retired"
     if any(prize in names for state in unbiased for _, names, _ in state):
@@ -152,6 +152,7 @@ def expected_obstacle(tables, rolls, unbiased, retired, prize):
         slots = all_slots(tables[name], memory)
         if prize in slots and prize not in slots[:tables[name].ceiling]:
             return "ceiling"
+    return "other"
 
 
 def solve(rows):

@@ -3,6 +3,7 @@
 import json
 import random
 import sys
+from dataclasses import dataclass
 from fractions import Fraction
 from itertools import zip_longest
 
@@ -15,23 +16,47 @@ import text_report
 VERDICTS = {"guaranteed", "broken", "exact", "rounded", "overstated", "understated", "exit 0", "exit 1"}
 CLIMB_VERDICTS = {"peak", "never drawn", "no gain", "ceiling", "random_range"}
 RETIRED_VERDICTS = {"retired", "still awarded"}
+HARMLESS_VERDICTS = {"guaranteed", "exact", "rounded", "peak", "retired"}  # Each of the others is a problem.
 
 
-def random_retired(rng, tables, figures):
-    """Some games retire just what nobody can get, since a random choice nearly always is a problem."""
-    names = set(tables)
-    for table in tables.values():
-        names.update(line.prize for line in table.entries + table.guarantees)
-    if rng.random() < 0.3:
-        return [name for name in sorted(names) if figures[name]["ever"] == "0"]
-    return [name for name in sorted(names) if rng.random() < 0.5]
+@dataclass
+class Game:
+    """A game that was drawn, and what the model makes of it."""
+    text: str
+    names: list  # of its prizes, in the order that the report has them
+    tables: dict
+    dice: games.Dice  # or None
+    promises: list
+    listings: list
+    retired: list
+    states: list
+    unbiased: list  # the states with perfect random numbers
+    open_rolls: set
+    figures: dict
+
+    def check(self, got, expected):
+        program.check(self.text, got, expected)
+
+    def run(self, *options):
+        return program.run(self.text, "--horizon", str(model.HORIZON), *options)
 
 
-def with_retired(rng, text, retired):
-    lines = text.split("\n")
-    for name in retired:
-        lines.insert(rng.randint(0, len(lines)), f"retired {name}")
-    return "\n".join(lines)
+def draw(rng, has_climbs, has_retired):
+    """Draws again until the game is small enough for the model."""
+    unbiased = None
+    while not unbiased:
+        tables, dice = games.random_game(rng, has_climbs)
+        unbiased, _ = model.explore(tables, None)
+    states, players = model.explore(tables, dice)
+    figures = {name: model.expected_figures(states, name) for name in [*tables, *games.REWARDS]}
+    promises = [random_promise(rng, figures) for _ in range(rng.randint(0, 3))]
+    listings = [random_listing(rng, figures) for _ in range(rng.randint(0, 3))]
+    unlabeled = with_told(rng, games.write(tables, dice), promises, listings)
+    retired = random_retired(rng, tables, figures) if has_retired else []
+    text = with_retired(rng, unlabeled, retired)
+    names = [word for word in dict.fromkeys(unlabeled.split()) if word in figures]
+    open_rolls = model.open_rolls(tables, states, players)
+    return Game(text, names, tables, dice, promises, listings, retired, states, unbiased, open_rolls, figures)
 
 
 def random_promise(rng, figures):
@@ -52,81 +77,101 @@ def random_listing(rng, figures):
     return name, f"{top}/{bottom}" if places is None else f"{top / 10**places:.{places}f}%", basis
 
 
-def run(text, *options):
-    done = program.run(text, "--horizon", str(model.HORIZON), *options)
-    return done.returncode, done.stdout
-
-
-def compare(rng, verdicts, has_climbs, has_retired):
-    """Returns False if the game that it drew is too large. Adds the verdicts that came up to the set."""
-    tables, dice = games.random_game(rng, has_climbs)
-    (states, players), (unbiased, _) = model.explore(tables, dice), model.explore(tables, None)
-    if not unbiased:
-        return False
-    figures = {name: model.expected_figures(states, name) for name in [*tables, *games.REWARDS]}
-    promises = [random_promise(rng, figures) for _ in range(rng.randint(0, 3))]
-    listings = [random_listing(rng, figures) for _ in range(rng.randint(0, 3))]
+def with_told(rng, text, promises, listings):
     told = [f"promise {name} within {within}" for name, within in promises]
     told += [f"shown {name} {written}{' at first' * (basis == 'first_attempt')}" for name, written, basis in listings]
     above = rng.randint(0, len(told))
-    unlabeled = "\n".join([*told[:above], games.write(tables, dice), *told[above:]])
-    retired = random_retired(rng, tables, figures) if has_retired else []
-    text = with_retired(rng, unlabeled, retired)
+    return "\n".join([*told[:above], text, *told[above:]])
 
-    def check(got, expected):
-        program.check(text, got, expected)
 
-    code, output = run(text, "--json")
-    report = json.loads(output)
-    check(report["states"], len(states))
+def random_retired(rng, tables, figures):
+    """Some games retire just what nobody can get, since a random choice nearly always is a problem."""
+    names = set(tables)
+    for table in tables.values():
+        names.update(line.prize for line in table.entries + table.guarantees)
+    if rng.random() < 0.3:
+        return [name for name in sorted(names) if figures[name]["ever"] == "0"]
+    return [name for name in sorted(names) if rng.random() < 0.5]
 
-    named = [word for word in dict.fromkeys(unlabeled.split()) if word in figures]
-    check([prize["name"] for prize in report["prizes"]], named)
-    for name, prize in zip(named, report["prizes"]):
-        bias = {"long_run_without_bias": str(model.long_run(unbiased, name))} if dice else {}
-        check(prize, {"name": name, "is_table": name in tables, **figures[name], **bias})
 
-    unreachable = [name for name in named if figures[name]["ever"] == "0"]
-    check([lost["name"] for lost in report["unreachable"]], unreachable)
-    rolls = model.open_rolls(tables, states, players)
-    obstacles = [model.expected_obstacle(tables, rolls, unbiased, retired, name) for name in unreachable]
+def with_retired(rng, text, retired):
+    lines = text.split("\n")
+    for name in retired:
+        lines.insert(rng.randint(0, len(lines)), f"retired {name}")
+    return "\n".join(lines)
+
+
+def compare(game):
+    """Checks both reports, and returns the verdicts that came up. So does each check that has any."""
+    done = game.run("--json")
+    report = json.loads(done.stdout)
+    check_figures(game, report)
+    climb_verdicts = check_climbs(game, report)
+    verdicts = climb_verdicts + check_reach(game, report) + check_promises(game, report) + check_shown(game, report)
+    problems = sum(verdict not in HARMLESS_VERDICTS for verdict in verdicts)
+    exit_code = 1 if problems else 0
+    game.check((report["problems"], done.returncode), (problems, exit_code))
+    check_text_report(game, report, climb_verdicts, exit_code)
+    check_allowance(game)
+    return {*verdicts, f"exit {exit_code}"}
+
+
+def check_figures(game, report):
+    game.check(report["states"], len(game.states))
+    game.check([prize["name"] for prize in report["prizes"]], game.names)
+    for name, prize in zip(game.names, report["prizes"]):
+        bias = {"long_run_without_bias": str(model.long_run(game.unbiased, name))} if game.dice else {}
+        game.check(prize, {"name": name, "is_table": name in game.tables, **game.figures[name], **bias})
+
+
+def check_climbs(game, report):
+    climbs = list(model.expected_climbs(game.tables, game.dice, game.open_rolls))
+    game.check(report.get("climbs"), [climb for _, climb in climbs] or None)
+    return [verdict for verdict, _ in climbs]
+
+
+def check_reach(game, report):
+    unreachable = [name for name in game.names if game.figures[name]["ever"] == "0"]
+    game.check([lost["name"] for lost in report["unreachable"]], unreachable)
+    obstacles = [
+        model.expected_obstacle(game.tables, game.open_rolls, game.unbiased, game.retired, name) for name in unreachable]
     reasons = [lost["obstacle"] for lost in report["unreachable"]]
-    check([reason if reason in ("retired", "random_range", "ceiling") else None for reason in reasons], obstacles)
-    still_awarded = [name for name in named if name in retired and name not in unreachable]
-    check(report.get("still_awarded"), still_awarded or None)
+    game.check([reason if reason in ("retired", "random_range", "ceiling") else "other" for reason in reasons], obstacles)
+    still_awarded = [name for name in game.names if name in game.retired and name not in unreachable]
+    game.check(report.get("still_awarded"), still_awarded or None)
+    return obstacles + ["still awarded"] * len(still_awarded)
 
-    climbs = list(model.expected_climbs(tables, dice, rolls))
-    check(report.get("climbs"), [climb for _, climb in climbs] or None)
-    uses = [use for use, _ in climbs]
 
-    kept = [figures[name].get("worst_attempts", within + 1) <= within for name, within in promises]
-    check([(promise["name"], promise["within"]) for promise in report["promises"]], promises)
-    check([promise["is_guaranteed"] for promise in report["promises"]], kept)
-    check(["counterexample" not in promise for promise in report["promises"]], kept)
-    for (name, within), promise in zip(promises, report["promises"]):
-        if "counterexample" in promise:
-            assert model.breaks_promise(states, name, within, promise["counterexample"]), f"\n{text}\n{promise}"
+def check_promises(game, report):
+    kept = [game.figures[name].get("worst_attempts", within + 1) <= within for name, within in game.promises]
+    game.check([(promise["name"], promise["within"]) for promise in report["promises"]], game.promises)
+    game.check([promise["is_guaranteed"] for promise in report["promises"]], kept)
+    game.check(["counterexample" not in promise for promise in report["promises"]], kept)
+    false_examples = [
+        promise for promise in report["promises"] if "counterexample" in promise
+        and not model.breaks_promise(game.states, promise["name"], promise["within"], promise["counterexample"])]
+    game.check(false_examples, [])
+    return ["guaranteed" if is_kept else "broken" for is_kept in kept]
 
-    check(report["shown"], [model.expected_listing(figures, *listing) for listing in listings])
-    agreements = [listing["agreement"] for listing in report["shown"]]
-    problems = kept.count(False) + agreements.count("overstated") + agreements.count("understated")
-    problems += len(uses) - uses.count("peak") + len(set(unreachable) - set(retired)) + len(still_awarded)
-    check((report["problems"], code), (problems, 1 if problems else 0))
 
-    text_code, output = run(text)
-    check(text_code, code)
-    rows = text_report.expected_rows(report, "top", uses, [written for _, written, _ in listings])
-    for got, expected in zip_longest(text_report.rows(output), rows):
-        check(got, expected)
+def check_shown(game, report):
+    expected = [model.expected_listing(game.figures, *listing) for listing in game.listings]
+    game.check(report["shown"], expected)
+    return [listing["agreement"] for listing in expected]
 
-    if len(unbiased) > 1:
-        check(run(text, "--max-states", str(len(unbiased) - 1)), (3, ""))
-    verdicts.update(agreements, ["guaranteed" if is_kept else "broken" for is_kept in kept], [f"exit {code}"])
-    if has_climbs:
-        verdicts.update(uses, filter(None, obstacles))
-    if still_awarded:
-        verdicts.add("still awarded")
-    return True
+
+def check_text_report(game, report, climb_verdicts, exit_code):
+    done = game.run()
+    game.check(done.returncode, exit_code)
+    rows = text_report.expected_rows(report, "top", climb_verdicts, [written for _, written, _ in game.listings])
+    for got, expected in zip_longest(text_report.rows(done.stdout), rows):
+        game.check(got, expected)
+
+
+def check_allowance(game):
+    if len(game.unbiased) > 1:
+        done = game.run("--max-states", str(len(game.unbiased) - 1))
+        game.check((done.returncode, done.stdout), (3, ""))
 
 
 rng = random.Random(1)
@@ -135,8 +180,7 @@ for has_climbs, has_retired, wanted in [
     (True, False, VERDICTS | CLIMB_VERDICTS),
     (True, True, VERDICTS | CLIMB_VERDICTS | RETIRED_VERDICTS),
 ]:
-    games_left = int(sys.argv[1]) if len(sys.argv) > 1 else 100
     verdicts = set()
-    while games_left:
-        games_left -= compare(rng, verdicts, has_climbs, has_retired)
-    assert verdicts == wanted, f"no game had {wanted - verdicts}"
+    for _ in range(int(sys.argv[1]) if len(sys.argv) > 1 else 100):
+        verdicts |= compare(draw(rng, has_climbs, has_retired))
+    assert verdicts >= wanted, f"no game had {wanted - verdicts}"
