@@ -174,6 +174,16 @@ def check_allowance(game):
         game.check((done.returncode, done.stdout), (3, ""))
 
 
+def check_long_figures(weight):
+    """The drawn games only have short figures. This one has a mean of about 40 digits, and a tiny chance."""
+    text = f"table top\n{weight} give a\n{'1234567890' * 4} give b"
+    options = ["--horizon", str(model.HORIZON)]
+    report = json.loads(program.report(text, "--json", *options))
+    program.check(text, text_report.rows(program.report(text, *options)), text_report.expected_rows(report, "top", [], []))
+
+
+check_long_figures(weight=1)  # The mean is exact.
+check_long_figures(weight=7)  # It's rounded.
 rng = random.Random(1)
 for has_climbs, has_retired, wanted in [
     (False, False, VERDICTS),

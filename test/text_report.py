@@ -1,9 +1,10 @@
 """What the text report should say, given the JSON one. It's written from README.md and NOTES.md."""
 import re
-from decimal import Decimal
+from decimal import MAX_PREC, Context, Decimal
 from fractions import Fraction
 from itertools import count, groupby
 
+EXACT = Context(prec=MAX_PREC)  # By default, a Decimal is rounded to 28 digits.
 REASONS = {
     "retired": "it's retired",
     "random_range": "it needs a random number that the range doesn't have",
@@ -23,9 +24,9 @@ def decimal(number):
     if number == 0:
         return "0"
     places = next(n for n in count() if number * 10**n >= 100_000)
-    rounded = Decimal(int(number * 10**places + Fraction(1, 2))).scaleb(-places)
+    rounded = Decimal(int(number * 10**places + Fraction(1, 2))).scaleb(-places, EXACT)
     style = "f" if places <= 15 else "e"
-    return f"{rounded.normalize():{style}}" if Fraction(rounded) == number else f"~{rounded:{style}}"
+    return f"{rounded.normalize(EXACT):{style}}" if Fraction(rounded) == number else f"~{rounded:{style}}"
 
 
 def percent(chance):
