@@ -78,7 +78,7 @@ pub fn decimal(number: Fraction) -> Text {
   }
 
   rounded = round(shifted, number.bottom)
-  prove rounded.whole.value() >= 100_000
+  prove rounded.whole.value() >= 100_000  // Rounding leaves at least six significant digits.
   text = if places <= max_plain_places {
     plain(rounded, places)
   } else {

@@ -38,6 +38,8 @@ pub fn find(script: Script, chain: Chain) -> List<ClimbCheck> {
   var checks = List<ClimbCheck>()
   for id, prize in script.prizes {
     invariant every check in checks { check.is_true_of(script) }
+
+    // No climb of an earlier table has been skipped.
     invariant has_every_climb(checks, script, id)
 
     if prize.table is some(table) and not table.climbs.is_empty() {

@@ -35,14 +35,11 @@ pub fn families(chain: Chain, unbiased: Chain?, count: Size) -> List<Int> {
 
   var found = List.filled(count, 0)
   if unbiased is some(unbiased_chain) {
-    for state in unbiased_chain.states {
-      invariant found.size == count
-
-      found = split(found, state)
-    }
+    for state in unbiased_chain.states { found = split(found, state) }
   }
 
   for at, state in chain.states {
+    // A split never joins two families, so the earlier states still treat each one's prizes alike.
     invariant found.size == count and has_only_twins(found, chain.states[..at])
 
     found = split(found, state)
