@@ -1,12 +1,24 @@
 # Exact Loot Odds
-`loot-odds` works out what a game's reward tables really award. It turns nested tables, guarantees,
-climbing odds and repeat avoidance into states, counts the bias of a limited random range, and solves
-for the odds with Go's math/big rationals.
+`loot-odds` tells a game's designers what their reward tables really award. That's hard to see once
+tables roll other tables, avoid repeats or guarantee a prize after bad luck, and a limited range of
+random numbers can skew it further.
 
-    stet build -o tmp/loot-odds        # needs Go 1.23 or later, and a C compiler
+You describe the tables in a short text file, along with what players are told about them. The program
+works out each prize's exact odds, and how long unlucky players wait for it. It also points out prizes
+that nobody can get, promises that can be broken, and odds that are shown wrongly. A prize is a reward,
+or a whole table such as "legendary".
+
+## Checking a game
+To build the program, you need Stet, Go 1.23 or later, and a C compiler. Run these in this folder:
+
+    stet build -o tmp/loot-odds
     tmp/loot-odds examples/chest.loot
 
-Keep the folder loot-odds.foreign beside the program. That example is this file:
+If you move the program, keep the folder loot-odds.foreign beside it.
+
+The example describes a chest, and each opening of it is one attempt. A line that begins with a number
+is an entry, which is picked in proportion to that weight. The `after` lines are guarantees, and the
+last four lines are what players are told:
 
 ```
 # C's rand(), reduced with %.
@@ -35,7 +47,7 @@ shown legendary 0.2% at first
 shown rare 11%
 ```
 
-It has three problems that are hard to see by reading it:
+The program prints this report, and exits with 1 because it found problems:
 
 ```
 Solved 1,925 states. A figure with ~ is rounded, and the rest are exact.
@@ -75,16 +87,21 @@ rare 11%: right when rounded, and it's really ~11.2607% (up ~2.36963%)
 3 problems found.
 ```
 
+The dragon egg can never drop, because the weights add up to more than the random numbers can reach.
+A rare prize can take 11 attempts, because the legendary guarantee can take its turn. And a first
+legendary is likelier than players are told. The columns mean this:
+
 - **First attempt** is a new player's chance. **Long run** is the share of attempts that have the
   prize, with guarantees and climbs counted. **Without bias** is that share with perfect random numbers.
 - **Mean** and **90% by** are about a new player's wait for a first one, counting the attempt that
   has it. **Worst** is the longest wait that any player can have, starting at any time.
-- A rounded figure begins with `~`, and a wait past the horizon with `>`. The rest are exact.
+- A rounded figure begins with `~`, and a wait past the horizon of a million attempts with `>`. The
+  rest are exact.
 
-## The tables
+## The file format
 A file has one statement on each line. Indentation is ignored, and a name is any one word. A `#`
 begins a comment at the start of a line, or straight after a space or a tab. An attempt rolls the
-first table, and ends with one reward.
+first table, and ends with one reward. A table only counts misses and remembers picks when it's rolled.
 
 | Line | Meaning |
 |-|-|
@@ -113,7 +130,7 @@ Text that doesn't say what it seems to say is refused as bad input, with its lin
 
 Names may have accented letters and other scripts, and are compared byte for byte.
 
-## Odds that climb with bad luck
+### Odds that climb with bad luck
 This prize has 0.6% at first, and six points more on each pull from the 74th. The ceiling makes it
 squeeze out the dust, so that the 90th is certain:
 
@@ -150,7 +167,7 @@ them gives the entry a better chance than its written weight would, with all els
 happens above if the dust's line comes first, since the ceiling then cuts off all that the climb adds.
 In the JSON, an unused climb has no peak or count.
 
-## Retired prizes
+### Retired prizes
 To keep a prize in the file for next season, set its weight to 0 and write `retired NAME` anywhere.
 It's then listed under UNREACHABLE as `NAME: it's retired`, in place of any other reason, and that
 isn't counted as a problem. In the JSON, its `obstacle` is `retired`.
@@ -163,6 +180,26 @@ which is left out if there are none.
 - It covers only its own name. The prizes inside a retired table each need their own line.
 - A promise, shown odds or a climb of a retired prize can still be a problem.
 - NAME has to be a table, or a reward that an entry or a guarantee gives, and is retired only once.
+
+## Options and exit codes
+The command is `loot-odds [OPTIONS] FILE`, and the file may be `-`, for standard input.
+
+A game's size is measured in states. A state is one combination of the counts of misses and the
+avoided picks that a player can have, so a table with one guarantee after 49 misses has 50.
+
+| Option | Meaning |
+|-|-|
+| `--json` | Prints the report as JSON, with each chance and mean as an exact fraction such as `"3/500"`. A figure that doesn't exist, such as the worst wait when there's no limit, is left out. |
+| `--max-states N` | Sets the state allowance, which is 20,000 by default. A game with more states is refused. All the outcomes together may have 100 table rolls for each allowed state. |
+| `--horizon N` | Sets how many attempts unlucky players are followed for, which is 1,000,000 by default. |
+
+| Exit code | Meaning |
+|-|-|
+| 0 | The report has no problems. |
+| 1 | The report has a broken promise, wrong shown odds, an unused climb, an unreachable prize that isn't retired, or a retired one that's still awarded. |
+| 2 | The input is bad, or the part of the program that's written in Go can't start. |
+| 3 | The tables are refused as too large. |
+| 4 | The report couldn't be solved or written, as when Go runs out of memory. |
 
 ## Limits
 - **A guarantee whose pick is never a hit stays due forever,** and that isn't a problem. It's how to
@@ -185,129 +222,120 @@ which is left out if there are none.
   the horizon is below the number of states, that percentile may say `>` the horizon where the answer
   is `never`. The bound is still true.
 
-## Options and exit codes
-| Option | |
-|-|-|
-| `--json` | Prints the report as JSON, with each chance and mean as an exact fraction such as `"3/500"`. A figure that doesn't exist, such as the worst wait when there's no limit, is left out. |
-| `--max-states N` | The state allowance, 20,000 by default. All the outcomes together may have 100 table rolls for each allowed state. |
-| `--horizon N` | How many attempts to follow unlucky players for, 1,000,000 by default. |
-
-The file may be `-`, for standard input. The exit code is 0 if all is well, 1 for a broken promise,
-wrong shown odds, an unused climb, an unreachable prize that isn't retired or a retired one that's
-still awarded, 2 for bad input, 3 if the tables are refused as too large, and 4 if the report couldn't
-be solved or written, as when Go runs out of memory. It's also 2 if the Go half can't start.
-
 ## Time and memory
-The allowance limits states, and not time or memory. With the default options, these take seconds:
+Time and memory have no limit, so that a game which can be solved isn't refused for being slow. With
+the default options, these games take seconds:
 
 | Game | States | Time |
 |-|-:|-:|
-| Two equal sides, of which only one can get a prize with a climb of 1,000 steps | 1,002 | 0.1 s |
-| One table of 8,000 rewards of one weight | 1 | 0.1 s |
-| Four zones with their own guarantees, which all give coins | 10,000 | 0.3 s |
-| Six such zones | 15,625 | 1 s |
-| A pack with three guarantees, and 30 cards of one weight in each of four rarities | 1,530 | 0.6 s |
-| The pack with 150 cards in each | 1,530 | 2 s |
-| examples/banner.loot | 11,970 | 2 s |
-| `avoid all` with 14 different weights | 16,383 | 4 s |
+| One table of 8,000 rewards that all weigh the same | 1 | 0.1 s |
+| A prize with a climb of 1,000 steps, which the first attempt locks half of the players out of | 1,002 | 0.1 s |
+| A table that rolls one of four others, each of which gives coins or its own guaranteed reward | 10,000 | 0.3 s |
+| The same with six inner tables | 15,625 | 1 s |
+| A card pack with three guarantees and four rarities, each a table of 30 equally likely cards | 1,530 | 0.6 s |
+| The same with 150 cards in each rarity | 1,530 | 2 s |
+| examples/banner.loot, which has four guarantees and avoids repeats | 11,970 | 2 s |
+| One table with `avoid all` and 14 different weights | 16,383 | 4 s |
 
-These stay slow:
-- **Many prizes with different odds.** Prizes are only solved together if every state treats them
+Four kinds of game stay slow:
+- **Many prizes have different odds.** Prizes are only solved together if every state treats them
   alike, so each different weight costs time, and so does each prize that's avoided.
-- **A prize that depends on several tables' counters at once.** Shared coins are quick, but not if the
-  zones also have other common drops, or if they all roll one table that has its own guarantee.
-- **Long exact answers,** as from very long guarantees, or ones that get in each other's way.
-- **Very rare prizes, and exact ties.** A tie is an attempt after which exactly 50%, 10% or 1% of
-  players are waiting, though some of them will still get the prize. A lower `--horizon` can shorten both.
+- **A prize depends on several tables' counts of misses at once.** Tables that share their only common
+  reward are quick. They're slow if they have other common rewards too, or if they all roll one table
+  that has its own guarantee.
+- **The exact answers are long,** as with very long guarantees, or ones that get in each other's way.
+- **A prize is very rare, or its wait has an exact tie.** A tie is an attempt after which exactly 50%,
+  10% or 1% of players are waiting, though some of them will still get the prize. A lower `--horizon`
+  can shorten both.
 
 | Game | States | Time |
 |-|-:|-:|
 | One table of 8,000 different weights (twice as many take four times as long) | 1 | 8 s |
-| The pack with 30 different weights in each rarity | 1,530 | 12 s |
+| A card pack with three guarantees and four rarities, each a table of 30 different weights | 1,530 | 12 s |
+| The same with 150 different weights in each rarity | 1,530 | 250 s |
+| One table with `avoid last 2` and 30 different weights | 901 | 45 s |
+| One table with `avoid last 1` and 1,000 rewards | 1,001 | 90 s |
+| A table that rolls one of four others, each of which gives coins, potions or its own guaranteed reward | 10,000 | over 300 s |
+| Four tables with a guarantee each, which all roll one more table that has its own | 12,005 | over 300 s |
 | One climb of 20,000 steps, which takes up to 2 GB | 20,000 | 20 s |
-| One guarantee of 20,000, which also takes a few gigabytes | 20,000 | 30 s |
-| One of 10,000 with 64-bit random numbers, which takes 6.5 GB | 10,001 | 35 s |
-| The banner with a reward of one in seven million | 15,390 | 40 s |
-| `avoid last 2` with 30 different weights | 901 | 45 s |
+| One prize that's guaranteed within 20,000 attempts, which takes a few gigabytes | 20,000 | 30 s |
+| One that's guaranteed within 10,000, with 64-bit random numbers, which takes 6.5 GB | 10,001 | 35 s |
+| One table that guarantees a prize within 200 attempts, and another within 100 | 20,000 | 70 s |
+| examples/banner.loot with an added reward of one in seven million | 15,390 | 40 s |
 | A reward of one in 100 million, with `--horizon 1000000000` | 1 | 50 s |
-| Guarantees of 200 and 100 in one table | 20,000 | 70 s |
-| `avoid last 1` with 1,000 rewards | 1,001 | 90 s |
-| The pack with 150 different weights in each rarity | 1,530 | 250 s |
-| The four zones, if each gives potions as well as coins | 10,000 | over 300 s |
-| Four zones that all roll one table with its own guarantee | 12,005 | over 300 s |
-| The two sides, if the other side is given the prize after 1,500 misses, which makes a tie | 2,502 | over 300 s |
+| A tie, where half of the players are all sure of a prize before the rest get it after 1,500 misses | 2,502 | over 300 s |
 
-Tables that fit the allowance can use all of the machine's memory: a guarantee of 20,000 with 32-bit
-random numbers needs over 9 GB. Even a refusal takes about a megabyte for each table that avoids
-repeats.
+Tables that fit the allowance can use all of the machine's memory: a guarantee within 20,000 attempts
+with 32-bit random numbers needs over 9 GB. Even a refusal takes about a megabyte for each table that
+avoids repeats.
 
-## What's proved, checked and tested
-The proofs are about the tables as they were read, and the findings that both reports are written
-from. Reading each statement and laying out the reports are only tested. So are **the long-run odds,
-the bias, the mean, the share who never get a prize, and a percentile of `never`.** The proofs don't
-rule out a panic or a very long run. src/play.stet says what they take a player to be able to do.
+## What's proved, and what's only tested
+### What a designer can rely on
+These are proved for every game that gets a report, going by its tables as they were read:
 
-**Proved:**
-- Nothing is dropped from a line but a comment, whose `#` begins the line or follows a space or a tab.
-- A file is refused for misleading text exactly when a line has a misplaced first `#`, an invisible
-  character outside its comment, or a stray line break. Which characters those are is only tested.
-- The outcomes from every state add to exactly one, and each has a chance above 0.
-- An entry gets just the random numbers that land on its slots, with both `modulo` and `scaled`.
-- Every way that an attempt can go is counted, with the product of its rolls' chances. A prize's
-  first-attempt odds are the sum of the ways that have it.
-- The first guarantee that's due decides its roll, and avoided picks are left out. An attempt moves
-  the counters and histories of just the tables that it rolled.
-- A climbing entry has the weight given above. It never falls on a miss, never passes its limit, and
-  is its written weight while its count is below N. Stopping the count changes no later weight.
-- A roll keeps just the slots below its table's ceiling, so it never has more.
-- A climb passes exactly when it improves its entry's chance in some roll that a player can make with
-  no guarantee due. It then gets its true peak and count, and otherwise the right reason.
-- The states are exactly those that a player can reach, each once.
-- Tables with more states than the allowance are refused, and the search stops at the allowance.
-  Tables that fit it can still be refused: for too many rolls, for deep nesting, or because they don't
-  fit without their bias. Those three refusals are only tested.
-- A prize is listed as unreachable exactly when no player can ever get it. It's then called retired
-  exactly when the tables retire it. The other reasons are only tested.
-- A retired prize is listed as still awarded exactly when some player can get it. No prize is listed
-  twice as unreachable or still awarded.
-- Retiring a prize changes no attempt's chances and nothing that the game remembers. Nor does it
-  change which prizes can be had, a worst wait, or whether a promise is kept.
-- Shown odds get the right verdict for the odds that were found for their prize, and 0% and 100% pass
-  only if they're equal to those. Without `at first`, those are long-run odds, which are only tested.
-- A run that writes its report counts as a success exactly when it found no broken promise, wrong
-  shown odds, unused climb, unreachable prize that isn't retired, or retired one still awarded.
-- A percentile's count is never past the horizon, and the number after a `>` is the horizon.
+- **A promise is called guaranteed exactly when no player can ever break it.** The worst wait is the
+  least limit that could be promised.
+- **A prize is called unreachable exactly when no player can ever get it,** and is then called retired
+  exactly when the file retires it. Any other retired prize is called still awarded, and no prize is
+  listed twice.
+- **The first-attempt odds are exact,** with the bias of the random range counted.
+- **A count under "50% by", "90% by" or "99% by" is the fewest attempts** in which at least that share of
+  new players gets the prize. It's never past the horizon. The number after a `>` is the horizon, and
+  that many attempts aren't enough.
+- **A climb passes exactly when it improves its entry's chance** in some roll that a player can make
+  with no guarantee due. It then gets its true peak and count, and otherwise the right reason.
+- **Shown odds get the right verdict for the odds that were found,** and 0% and 100% pass only if
+  they're equal to those.
+- **Rounding is never hidden.** A decimal or a percentage with no `~` is exactly the fraction that was
+  found. One with a `~` has at least six significant digits, and is off by at most half of the last.
+- **A run counts as a success exactly when it found no problem.** Every promise then holds, and players
+  can get just the prizes that aren't retired.
+
+The verdicts on promises, the worst waits and the "by" counts are checked on every run, by checks that
+are proved to be enough. So is each answer from Go, which solves the equations with math/big: it's only
+used if it satisfies all of them exactly. If a check fails, there's no report.
+
+### What else is proved
+The program is proved to play the tables by their rules. src/play.stet says what the proofs take a
+player to be able to do.
+
+- Nothing is dropped from a line but its comment. A file is refused for misleading text exactly when a
+  line has a misplaced first `#`, an invisible character outside its comment, or a stray line break.
+- The first guarantee that's due decides its roll. Otherwise avoided picks are left out, the roll keeps
+  just the slots below its ceiling, and an entry gets just the random numbers that land on its slots.
+- A climbing entry has the weight that's given above, which never falls on a miss or passes its limit.
+  Stopping its count changes no later weight.
+- Every way that an attempt can go is counted, with the product of its rolls' chances. Each has a chance
+  above 0, and from every state they add to exactly one. Only the tables that it rolled remember it.
+- The states are exactly those that a player can reach, each once. Tables with more than the allowance
+  are refused, and the search stops there.
+- Retiring a prize changes no attempt's chances and nothing that the game remembers. Nor does it change
+  which prizes can be had, a worst wait, or whether a promise is kept.
 - Fractions are worked out, compared and written exactly, and are always in lowest terms.
-- A decimal or a percentage with no `~` is exactly the fraction that it stands for. One with a `~`
-  isn't: it has at least six significant digits, and is off by at most half of the last.
 
-**Checked on every run,** by checks that are proved to be enough. If one fails, there's no report.
-- A promise is called guaranteed exactly when no player, at any time, can miss the prize that many
-  times in a row. The worst wait is the least limit for which that holds. A run only counts as a
-  success if every promise holds, and players can get just the prizes that aren't retired.
-- A percentile's count is the fewest attempts in which at least that share of new players gets the
-  prize. After a `>`, that many attempts aren't enough.
-- An answer from Go is used only if it satisfies every equation exactly. Nothing is proved of the Go
-  code itself.
+### What's only tested
+- **The long-run odds, the bias, the mean, the share who never get a prize, and a `never` in a "by"
+  column are only tested.** Nothing proves that Go is given the right equations, that prizes which are
+  solved together share these figures, or that a prize's odds are rightly added up from the tables that
+  give it. A verdict on shown odds without `at first` rests on the long-run odds.
+- **Reading each statement is only tested.** That includes the limit on digits, how far a shown figure
+  may have been rounded, which entry a climb raises and up to what limit, that no two rules share a
+  count or a history, and the line and wording of each message. It also includes which characters are
+  invisible or break a line, and that putting one into a good file gets it refused or changes nothing.
+- **Writing the findings out is only tested.** That includes the layout of both reports, the order of the
+  climbs, the example of a broken promise, the `up` and `down` figures, each reason for an unreachable
+  prize other than being retired, and the exit codes.
+- **Three refusals are only tested.** They're those for too many rolls, for deep nesting, and for a game
+  that's too large without its bias.
+- **That a `retired` line changes nothing else is only tested.** That includes the order of the prizes,
+  the other figures, and the verdicts on shown odds and climbs.
+- **Speed and the Go code are only tested,** as is the rule that a crash in Go ends with no report. The
+  proofs don't rule out a panic or a very long run.
 
-**Only tested,** besides what's named above:
-- That Go is given the right equations. The figures named at the top of this section rest on that.
-- All that's part of reading a statement: the limit on digits, how far a shown figure may have been
-  rounded, which entry a climb raises, that its limit is the lower of MAX and the ceiling, that no two
-  rules share a counter or a history, and the line and wording of each message.
-- That putting an invisible character or a line break into a good file either gets it refused or
-  changes nothing. Each is tried at every place in a file that has every kind of line.
-- That a `retired` line changes nothing else that's read, such as the order of the prizes, and that
-  the other figures and the verdicts on shown odds and climbs stay the same.
-- That prizes which are solved together have the same long-run odds and mean, and that a shared
-  prize's long-run odds are rightly added up from the tables that give it.
-- That these are quick: a near tie in a percentile, a prize that exactly 50%, 10% or 1% of players
-  never get, zones that share a reward, and a pack of many cards.
-- That a crash in Go ends with no report.
-- The example of a broken promise, the order of the climbs, the `up` and `down` figures, and the exit
-  codes.
+The tests compare the states with a plain model on generated games. test/reference.py also compares
+both reports with a separate slow model on random games, and replays each example of a broken promise.
+To run all of the proofs and tests, use these commands. The scripts need `--thorough`, since a
+development build prints warnings that fail them.
 
-The states are compared with a plain model on generated games. test/reference.py is a separate slow
-implementation, which draws games with climbs, ceilings, promises, shown odds and retired prizes. It
-checks the JSON's figures and verdicts, replays each example, and checks that the text report says
-the same, line by line.
+    stet prove --thorough
+    stet test --thorough --scripts
